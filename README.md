@@ -1,0 +1,3 @@
+# Critical K-Factor Register
+
+An HTTP service that stores the terrain profiles of point-to-point microwave links.

@@ -1,0 +1,28 @@
+// The routes that add, show and edit links.
+import json { Json }
+import server/http { Anyone, Created, NoLimit, Reply, Request, Response }
+import server/rules
+import server/verbs { Verbs }
+import ./profile { Profile }
+import ./state { database, Link, Name }
+
+pub fn add_routes(edit router: http.Router<()>) {
+  // This has room for a profile of the most points, even if its JSON is indented.
+  router.with(http.Options { max_body: 2_000_000 }, group => group.write("POST /links", add))
+}
+
+// The reply to a write. It leaves out the profile, which may be large.
+data Saved is Json { id: Int, name: Text, revision: Int }
+
+fn saved(id: Int, link: Link) -> Saved { Saved { id, name: link.name, revision: link.revision } }
+
+data NewLink is Json { name: Name, profile: Profile }
+
+fn add(_: Anyone<NoLimit>, request: Request, new: NewLink) -> Response {
+  database.write(request, rules.no_caller(), (state, _) => {
+    state.last_id += 1
+    link = Link { name: new.name, profile: Frozen.of(new.profile) }
+    state.links.insert(state.last_id, link)
+    Created(saved(state.last_id, link)).respond()
+  })
+}

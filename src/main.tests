@@ -1,0 +1,78 @@
+// These tests run the real server on a simulated network, disk and clock.
+import json
+import server/scenarios { Reply, anonymous, kill, start }
+import ./profile { GroundHeight }
+import ./samples
+
+with scenarios
+
+fn with_server(scenario: fn()) { scenarios.run(main, scenario) }
+
+fn new_link(name: Str, hill: GroundHeight) -> Text {
+  json.object().put("name", name).put("profile", samples.with_hill(hill)).finish()
+}
+
+fn add_link(name: Str, hill: GroundHeight) -> Reply {
+  anonymous().post("/links", new_link(name, hill))
+}
+
+// The JSON of a 1 km profile that has points at these distances.
+fn profile_at(distances: [Str]) -> Text {
+  points = distances.map(distance => `{"ground_m":0,"distance_m":` + distance + "}").join(",")
+  tower = `{"ground_m":0,"antenna_m":30}`
+  `{"length_m":1000,"frequency_mhz":6000,"tower_a":`
+    + tower
+    + `,"tower_b":`
+    + tower
+    + `,"points":[`
+    + points
+    + "]}"
+}
+
+fn add_profile(profile_json: Str) -> Reply {
+  anonymous().post("/links", `{"name":"ridge","profile":` + profile_json + "}")
+}
+
+fn is_refused(reply: Reply, reason: Str) -> Bool {
+  reply.status() == 400 and reply.contains(reason)
+}
+
+test "links are numbered in order, even across a crash" {
+  with_server(() => {
+    first = add_link("ridge", 50)
+    expect first.status() == 201
+    expect first.body == `{"id":1,"name":"ridge","revision":1}`
+    kill()
+    start([])
+    expect add_link("valley", 20).int_at("id") == 2
+  })
+}
+
+test "distances have to increase strictly" {
+  with_server(() => {
+    expect is_refused(add_profile(profile_at(["500", "500"])), "strictly increase")
+    expect is_refused(add_profile(profile_at(["100", "500", "499.99"])), "strictly increase")
+    expect add_profile(profile_at(["500", "500.01"])).int_at("id") == 1
+  })
+}
+
+test "every point has to lie between the towers" {
+  with_server(() => {
+    expect is_refused(add_profile(profile_at(["500", "1000"])), "between the two towers")
+    expect is_refused(add_profile(profile_at(["1000.01"])), "between the two towers")
+    expect is_refused(add_profile(profile_at(["0", "500"])), "points[0].distance_m")
+    expect is_refused(add_profile(profile_at(["-1", "500"])), "points[0].distance_m")
+    expect add_profile(profile_at(["0.01", "999.99"])).int_at("id") == 1
+  })
+}
+
+test "a link needs a name, a point, and measurements that make sense" {
+  with_server(() => {
+    good = profile_at(["500"])
+    expect is_refused(add_link("", 50), "name")
+    expect is_refused(add_profile(profile_at([])), "1 to 10,000 points")
+    expect is_refused(add_profile(profile_at(["500.001"])), "distance_m")
+    expect is_refused(add_profile(good.replace("6000", "0")), "frequency_mhz")
+    expect is_refused(add_profile(good.replace("30", "-1")), "antenna_m")
+  })
+}

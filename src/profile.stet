@@ -1,0 +1,32 @@
+// A link's terrain profile. These types refuse a bad profile wherever one is read or made.
+import json { Json }
+
+pub type Meters = Decimal(2)
+pub type Megahertz = Decimal(3)
+
+// These bounds are well beyond any real link.
+pub type Distance = Meters where 0.01 <= it <= 1_000_000
+pub type GroundHeight = Meters where -10_000 <= it <= 10_000
+pub type AntennaHeight = Meters where 0 <= it <= 10_000
+pub type Frequency = Megahertz where 1 <= it <= 1_000_000
+
+pub const max_points = 10_000
+
+// The ground is measured from sea level, and the antenna from the ground.
+pub data Tower is Json { ground_m: GroundHeight, antenna_m: AntennaHeight }
+
+// The distance is from tower A.
+pub data Point is Json { distance_m: Distance, ground_m: GroundHeight }
+
+pub data Profile is Json {
+  length_m: Distance,
+  frequency_mhz: Frequency,
+  tower_a: Tower,
+  tower_b: Tower,
+  points: List<Point>,
+}
+  where 1 <= points.size <= max_points, "must have 1 to 10,000 points",
+    every i in 1..points.size { points[i - 1].distance_m < points[i].distance_m },
+    "must have distances that strictly increase",
+    every point in points { point.distance_m < length_m },
+    "must have every point between the two towers"

@@ -1,0 +1,43 @@
+// The stored data, and the rules that every change to it follows.
+import server/saved_state { Tx }
+import server/store
+import ./profile { Profile }
+
+pub type Name = Text where 1 <= it.char_count() <= 200
+
+// The profile is Frozen so that a request can keep it without copying its points.
+pub data Link { name: Name, revision: Int = 1, profile: Frozen<Profile> }
+
+pub type State {
+  pub links: store.Table<Int, Link> = store.Table(),  // by id
+  pub last_id: Int = 0,
+}
+
+pub State is store.Tables
+
+pub const database = saved_state.Database<State>.new()
+
+pub const max_links = 10_000
+
+pub State is saved_state.Stored {
+  fn rules(before: State, after: State, edit tx: Tx) {
+    // A new table won't compile until it's listed here.
+    State { links, last_id: _ } = after
+
+    has_room = links.size() <= max_links
+    tx.guard_rule(
+      "the register has at most 10,000 links",
+      has_room,
+      message: "The register is full.",
+    )
+
+    new_ids = links.all_changes(before.links, (id, old_link, _) => {
+      old_link is not none or before.last_id < id <= after.last_id
+    })
+
+    kept_ids = tx.keeps_rule("an id is never reused", new_ids and before.last_id <= after.last_id)
+
+    // A new link never gets an id that another link has had.
+    proved require kept_ids
+  }
+}
