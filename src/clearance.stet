@@ -1,0 +1,67 @@
+// Whether a point leaves 60% of the first Fresnel zone clear, and a link's critical k-factor.
+//
+// For a point that is d1 from tower A and d2 from tower B, on a link of length D:
+//
+//     beam   = (top of A × d2 + top of B × d1) / D
+//     bulge  = d1 × d2 / (2 × k × earth's radius)
+//     radius = √(wavelength × d1 × d2 / D)
+//
+// and the point is clear if beam − ground − bulge ≥ 0.6 × radius. This is decided in whole numbers,
+// so rounding never moves an answer across a hundredth.
+import big { Integer }
+import json { Json }
+import ./profile { Point, Profile, Tower }
+
+pub type K = Decimal(2)
+
+// The register's range.
+pub const lowest_factor: K = 0.01
+pub const highest_factor: K = 10
+pub type Factor = K where lowest_factor <= it <= highest_factor
+
+// A factor in the range, or the 0 that's one hundredth below it.
+type Trial = K where 0 <= it <= highest_factor
+
+const earth_radius_cm = 637_100_000
+const light_cm_per_second = 29_979_245_800
+
+fn top_cm(tower: Tower) -> Int { tower.ground_m.units + tower.antenna_m.units }
+
+fn is_clear(profile: Profile, point: Point, k: Trial) -> Bool {
+  length = profile.length_m.units
+  (d1, d2) = (point.distance_m.units, length - point.distance_m.units)
+
+  // Each of these is a height in centimeters, multiplied by `length * scale`.
+  scale = i128(k.units) * earth_radius_cm
+  beam = (top_cm(profile.tower_a) * d2 + top_cm(profile.tower_b) * d1) * scale
+  ground = point.ground_m.units * length * scale
+  bulge = 50 * i128(d1 * d2) * length
+  gap = beam - ground - bulge
+  if gap < 0 { return false }
+
+  // This is gap ≥ 3/5 × radius, squared, with its denominators multiplied out.
+  hertz = profile.frequency_mhz.units * 1_000
+  available = Integer.from_i128(gap).mul(Integer.from_i128(gap)).mul_int(25 * hertz)
+  zone = i128(d1 * d2) * length * (9 * light_cm_per_second)
+  needed = Integer.from_i128(zone).mul(Integer.from_i128(scale * scale))
+  available.compare(needed) >= 0
+}
+
+// `factor` is none if the link is obstructed, which means that no factor in the range clears it.
+// `obstacle` is a point that fails one hundredth below the factor, or else at the top of the range.
+pub data Critical is Json { factor: Factor?, obstacle: Point }
+
+// A larger factor only flattens the earth, so a point that's clear stays clear. One pass is then
+// enough, which raises the factor as far as each point needs.
+pub fn critical(profile: Profile) -> Critical {
+  var k: Trial = 0, obstacle = profile.points[0]
+  for point in profile.points {
+    while not is_clear(profile, point, k) {
+      obstacle = point
+      if k == highest_factor { return Critical { factor: none, obstacle } }
+      k += 0.01
+    }
+  }
+
+  Critical { factor: k, obstacle }
+}

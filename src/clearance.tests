@@ -1,0 +1,113 @@
+import random
+import ./profile { AntennaHeight, Distance, Frequency, GroundHeight, Megahertz, Meters }
+import ./samples { with_hill }
+
+// Worked by hand. Halfway along, the zone's radius is 22.35 m, of which 60% is 13.41 m, and the
+// bulge is 31.39 m / k. So a hill of 50 m leaves 36.59 m for the bulge, and k is 0.858.
+test "a hill halfway along sets the factor" {
+  found = critical(with_hill(50))
+  expect found.factor == 0.86 and found.obstacle.distance_m == 20_000
+  expect critical(with_hill(63)).factor == 1.34
+}
+
+test "the top of the range is reported, and a link that needs more is obstructed" {
+  expect critical(with_hill(83.44)).factor == 9.98
+  expect critical(with_hill(83.45)).factor is none
+  expect critical(with_hill(120)) == Critical { factor: none, obstacle: with_hill(120).points[1] }
+}
+
+fn over_sea(
+  length_m: Distance,
+  frequency_mhz: Frequency,
+  antennas: (AntennaHeight, AntennaHeight),
+  distance_m: Distance,
+) -> Profile {
+  Profile {
+    length_m,
+    frequency_mhz,
+    tower_a: Tower { ground_m: 0, antenna_m: antennas.0 },
+    tower_b: Tower { ground_m: 0, antenna_m: antennas.1 },
+    points: [Point { distance_m, ground_m: 0 }],
+  }
+}
+
+test "a short, high link gets the bottom of the range, and fails at 0" {
+  short = over_sea(1_000, 6_000, (50, 50), 500)
+  expect critical(short).factor == 0.01
+  expect not is_clear(short, short.points[0], 0)
+}
+
+// Here the zone's radius is exactly 1.61 m, and at 1.50 the gap is exactly 0.966 m.
+test "exactly 60% counts as clear" {
+  expect critical(over_sea(30_222, 812_549.030, (2.38, 17.71), 19_113)).factor == 1.50
+  expect critical(over_sea(30_222, 812_549.029, (2.38, 17.71), 19_113)).factor == 1.51
+}
+
+test "of two equal obstacles, the one nearer to tower A is named" {
+  points: List<Point> = [
+    Point { distance_m: 10_000, ground_m: 60 },
+    Point { distance_m: 30_000, ground_m: 60 },
+  ]
+
+  expect critical(Profile { ..with_hill(0), points }).obstacle.distance_m == 10_000
+}
+
+// The textbook's formulas in floating point, which share nothing with the code. This returns the
+// meters that a point has to spare.
+fn textbook_margin(profile: Profile, point: Point, k: F64) -> F64 {
+  (length, d1) = (F64(profile.length_m), F64(point.distance_m))
+  top_a = F64(profile.tower_a.ground_m) + F64(profile.tower_a.antenna_m)
+  top_b = F64(profile.tower_b.ground_m) + F64(profile.tower_b.antenna_m)
+  beam = top_a + (top_b - top_a) * d1 / length
+  bulge = d1 * (length - d1) / (2.0 * k * 6_371_000.0)
+  wavelength = 299.792458 / F64(profile.frequency_mhz)
+  radius = (wavelength * d1 * (length - d1) / length).sqrt()
+  beam - F64(point.ground_m) - bulge - 0.6 * radius
+}
+
+fn expect_as_in_textbook(profile: Profile) {
+  rounding = 1e-9  // in meters
+  found = critical(profile)
+  expect profile.points.has(found.obstacle)
+  if found.factor is some(factor) {
+    k = F64(factor)
+    expect profile.points.all(point => textbook_margin(profile, point, k) > -rounding)
+    expect textbook_margin(profile, found.obstacle, k - 0.01) < rounding
+  } else {
+    expect textbook_margin(profile, found.obstacle, 10.0) < rounding
+  }
+}
+
+// Terrain of a likely size, so that most factors fall inside the range and not at its ends.
+test "likely links agree with the textbook" (seed: u64) {
+  var rng = random.new(seed), points = List<Point>(), distance = 0
+  for _ in 0..=rng.below(30) {
+    distance += 1 + rng.below(400_000)
+    points.push(Point {
+      distance_m: Meters.units(distance),
+      ground_m: Meters.units(rng.below(9_000)),
+    })
+  }
+
+  expect_as_in_textbook(Profile {
+    length_m: Meters.units(distance + 1 + rng.below(400_000)),
+    frequency_mhz: Megahertz.units(900_000 + rng.below(40_000_000)),
+    tower_a: Tower { ground_m: 60, antenna_m: Meters.units(rng.below(15_000)) },
+    tower_b: Tower { ground_m: 90, antenna_m: Meters.units(rng.below(15_000)) },
+    points,
+  })
+}
+
+test "the most extreme links agree with the textbook" {
+  low = Tower { ground_m: -10_000, antenna_m: 0 }
+  high = Tower { ground_m: 10_000, antenna_m: 10_000 }
+  distance_m: Distance = each(0.01, 500_000, 999_999.99)
+  ground_m: GroundHeight = each(-10_000, 10_000)
+  expect_as_in_textbook(Profile {
+    length_m: 1_000_000,
+    frequency_mhz: each(1, 1_000_000),
+    tower_a: each(low, high),
+    tower_b: each(low, high),
+    points: [Point { distance_m, ground_m }],
+  })
+}
