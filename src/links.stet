@@ -1,4 +1,5 @@
 // The routes that add, show and edit links.
+import error
 import json { Json }
 import server/http { Anyone, Created, NoLimit, Reply, Request, Response }
 import server/rules
@@ -7,8 +8,13 @@ import ./profile { Profile }
 import ./state { database, Link, Name }
 
 pub fn add_routes(edit router: http.Router<()>) {
+  router.read("GET /links/:id", show)
+
   // This has room for a profile of the most points, even if its JSON is indented.
-  router.with(http.Options { max_body: 2_000_000 }, group => group.write("POST /links", add))
+  router.with(http.Options { max_body: 2_000_000 }, group => {
+    group.write("POST /links", add)
+    group.write("PUT /links/:id/profile", replace_profile)
+  })
 }
 
 // The reply to a write. It leaves out the profile, which may be large.
@@ -24,5 +30,22 @@ fn add(_: Anyone<NoLimit>, request: Request, new: NewLink) -> Response {
     link = Link { name: new.name, profile: Frozen.of(new.profile) }
     state.links.insert(state.last_id, link)
     Created(saved(state.last_id, link)).respond()
+  })
+}
+
+data Details is Json { id: Int, name: Text, revision: Int, profile: Profile }
+
+fn show(_: Anyone, request: Request, id: Int) -> Details {
+  link = error.found(database.read(request, state => state.links.get(id)))
+  Details { id, name: link.name, revision: link.revision, profile: link.profile }
+}
+
+fn replace_profile(_: Anyone<NoLimit>, request: Request, id: Int, surveyed: Profile) -> Response {
+  database.write(request, rules.no_caller(), (state, _) => {
+    var link = error.found(state.links.get(id))
+    link.profile = Frozen.of(surveyed)
+    link.revision += 1
+    state.links.put(id, link)
+    http.json_of(200, saved(id, link))
   })
 }

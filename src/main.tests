@@ -1,5 +1,6 @@
 // These tests run the real server on a simulated network, disk and clock.
 import json
+import tasks
 import server/scenarios { Reply, anonymous, kill, start }
 import ./profile { GroundHeight }
 import ./samples
@@ -14,6 +15,16 @@ fn new_link(name: Str, hill: GroundHeight) -> Text {
 
 fn add_link(name: Str, hill: GroundHeight) -> Reply {
   anonymous().post("/links", new_link(name, hill))
+}
+
+fn resurvey(id: Int, hill: GroundHeight) -> Reply {
+  anonymous().put("/links/{id}/profile", json.encode(samples.with_hill(hill)))
+}
+
+fn has_profile(id: Int, revision: Int, hill: GroundHeight) -> Bool {
+  link = anonymous().get("/links/{id}")
+  link.int_at("revision") == revision
+    and link.json_at("profile") == json.encode(samples.with_hill(hill))
 }
 
 // The JSON of a 1 km profile that has points at these distances.
@@ -74,5 +85,49 @@ test "a link needs a name, a point, and measurements that make sense" {
     expect is_refused(add_profile(profile_at(["500.001"])), "distance_m")
     expect is_refused(add_profile(good.replace("6000", "0")), "frequency_mhz")
     expect is_refused(add_profile(good.replace("30", "-1")), "antenna_m")
+  })
+}
+
+test "an edit makes a new revision, which outlasts a crash" {
+  with_server(() => {
+    _ = add_link("ridge", 50)
+    expect has_profile(1, revision: 1, hill: 50)
+    expect resurvey(1, 63).int_at("revision") == 2
+    kill()
+    start([])
+    expect has_profile(1, revision: 2, hill: 63)
+  })
+}
+
+test "a refused edit changes nothing" {
+  with_server(() => {
+    _ = add_link("ridge", 50)
+    path = "/links/1/profile"
+    expect is_refused(anonymous().put(path, profile_at(["600", "500"])), "strictly increase")
+    expect is_refused(anonymous().put(path, profile_at(["1000"])), "between the two towers")
+    expect has_profile(1, revision: 1, hill: 50)
+    expect resurvey(2, 63).status() == 404
+    expect anonymous().get("/links/2").status() == 404
+  })
+}
+
+test "two edits at once get different revisions, and the later one stays" {
+  with_server(() => {
+    _ = add_link("ridge", 50)
+    hills: List<GroundHeight> = [20, 63]
+    revisions =
+      simulate(only: [], () => tasks.map(hills, hill => resurvey(1, hill).int_at("revision")))
+    expect revisions.sorted() == [2, 3]
+    expect has_profile(1, revision: 3, hill: if revisions[0] == 3 { 20 } else { 63 })
+  })
+}
+
+test "whatever fails, an acknowledged link is kept, and a retry doesn't add it twice" {
+  with_server(() => {
+    planner = anonymous().with_header("idempotency-key", "key")
+    reply = simulate(() => planner.post("/links", new_link("ridge", 50)))
+    if reply.end is :status(201) { expect has_profile(1, revision: 1, hill: 50) }
+    expect planner.post("/links", new_link("ridge", 50)).int_at("id") == 1
+    expect anonymous().get("/links/2").status() == 404
   })
 }

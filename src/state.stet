@@ -39,5 +39,15 @@ pub State is saved_state.Stored {
 
     // A new link never gets an id that another link has had.
     proved require kept_ids
+
+    revised = links.all_changes(before.links, (_, old_link, new_link) => {
+      (some(was), some(now)) = (old_link, new_link) else return true
+      now.revision > was.revision or (now.revision == was.revision and now.profile == was.profile)
+    })
+
+    kept_revisions = tx.keeps_rule("an edited profile gets a higher revision", revised)
+
+    // A link never has two different profiles under one revision.
+    proved require kept_revisions
   }
 }
