@@ -9,10 +9,12 @@ import server/config
 import server/http
 import server/saved_state
 import ./links
+import ./reports
 import ./state { database }
 
 fn add_routes(edit router: http.Router<()>) {
   links.add_routes(edit router)
+  reports.add_routes(edit router)
   router.health("/healthz", () => true)
 }
 

@@ -27,6 +27,13 @@ fn has_profile(id: Int, revision: Int, hill: GroundHeight) -> Bool {
     and link.json_at("profile") == json.encode(samples.with_hill(hill))
 }
 
+fn report(id: Int) -> Reply { anonymous().get("/links/{id}/critical-k") }
+
+// A report's revision and factor.
+fn answer_in(reply: Reply) -> (Int, Text) {
+  (reply.int_at("revision"), reply.json_at("critical_k"))
+}
+
 // The JSON of a 1 km profile that has points at these distances.
 fn profile_at(distances: [Str]) -> Text {
   points = distances.map(distance => `{"ground_m":0,"distance_m":` + distance + "}").join(",")
@@ -129,5 +136,64 @@ test "whatever fails, an acknowledged link is kept, and a retry doesn't add it t
     if reply.end is :status(201) { expect has_profile(1, revision: 1, hill: 50) }
     expect planner.post("/links", new_link("ridge", 50)).int_at("id") == 1
     expect anonymous().get("/links/2").status() == 404
+  })
+}
+
+test "each link reports its own factor and obstacle, or that it's obstructed" {
+  with_server(() => {
+    _ = add_link("ridge", 50)
+    _ = add_link("peak", 120)
+
+    // The second time, the answers are the ones that were kept.
+    for _ in 0..2 {
+      expect answer_in(report(1)) == (1, "0.86") and report(1).text_at("status") == "clears"
+      expect report(1).json_at("obstacle") == `{"distance_m":20000.00,"ground_m":50.00}`
+      expect answer_in(report(2)) == (1, "null") and report(2).text_at("status") == "obstructed"
+    }
+
+    expect report(3).status() == 404
+  })
+}
+
+test "an edit drops that link's answer" {
+  with_server(() => {
+    _ = add_link("ridge", 50)
+    _ = add_link("valley", 20)
+    expect answer_in(report(1)) == (1, "0.86") and answer_in(report(2)) == (1, "0.48")
+    _ = resurvey(1, 63)
+    expect answer_in(report(1)) == (2, "1.34") and answer_in(report(2)) == (1, "0.48")
+    _ = resurvey(1, 120)
+    expect answer_in(report(1)) == (3, "null")
+  })
+}
+
+test "readers who race an edit never bring the old answer back" {
+  with_server(() => {
+    _ = add_link("ridge", 50)
+    answers = simulate(only: [], () => tasks.map_index(4, i => {
+      if i == 0 { expect resurvey(1, 63).status() == 200 }
+      answer_in(report(1))
+    }))
+
+    expect answers[0] == (2, "1.34")
+    expect answers.all(answer => answer == (1, "0.86") or answer == (2, "1.34"))
+    expect answer_in(report(1)) == (2, "1.34")
+  })
+}
+
+// If the reader could see an edit that's then lost, its answer would be kept under a revision that
+// the next edit gets too.
+test "whatever fails during an edit, the answer is for the profile that's stored" {
+  with_server(() => {
+    _ = add_link("ridge", 50)
+    _ = report(1)
+    replies =
+      simulate(() => tasks.map_index(2, i => if i == 0 { resurvey(1, 63) } else { report(1) }))
+    is_saved = has_profile(1, revision: 2, hill: 63)
+    if replies[0].end is :status(200) { expect is_saved }
+    expect answer_in(report(1)) == if is_saved { (2, "1.34") } else { (1, "0.86") }
+
+    revision = resurvey(1, 20).int_at("revision")
+    expect answer_in(report(1)) == (revision, "0.48")
   })
 }
