@@ -1,4 +1,4 @@
-// The routes that add, show and edit links.
+// The routes that add, show, edit and remove links.
 import error
 import json { Json }
 import server/http { Anyone, Created, NoLimit, Reply, Request, Response }
@@ -9,6 +9,8 @@ import ./state { database, Link, Name }
 
 pub fn add_routes(edit router: http.Router<()>) {
   router.read("GET /links/:id", show)
+  router.write("PATCH /links/:id", relabel)
+  router.write("DELETE /links/:id", remove)
 
   // This has room for a profile of the most points, even if its JSON is indented.
   router.with(http.Options { max_body: 2_000_000 }, group => {
@@ -18,9 +20,11 @@ pub fn add_routes(edit router: http.Router<()>) {
 }
 
 // The reply to a write. It leaves out the profile, which may be large.
-data Saved is Json { id: Int, name: Text, revision: Int }
+data Saved is Json { id: Int, name: Text, revision: Int, flagged: Bool }
 
-fn saved(id: Int, link: Link) -> Saved { Saved { id, name: link.name, revision: link.revision } }
+fn saved(id: Int, link: Link) -> Saved {
+  Saved { id, name: link.name, revision: link.revision, flagged: link.is_flagged }
+}
 
 data NewLink is Json { name: Name, profile: Profile }
 
@@ -33,11 +37,17 @@ fn add(_: Anyone<NoLimit>, request: Request, new: NewLink) -> Response {
   })
 }
 
-data Details is Json { id: Int, name: Text, revision: Int, profile: Profile }
+data Details is Json { id: Int, name: Text, revision: Int, flagged: Bool, profile: Profile }
 
 fn show(_: Anyone, request: Request, id: Int) -> Details {
   link = error.found(database.read(request, state => state.links.get(id)))
-  Details { id, name: link.name, revision: link.revision, profile: link.profile }
+  Details {
+    id,
+    name: link.name,
+    revision: link.revision,
+    flagged: link.is_flagged,
+    profile: link.profile,
+  }
 }
 
 fn replace_profile(_: Anyone<NoLimit>, request: Request, id: Int, surveyed: Profile) -> Response {
@@ -47,5 +57,27 @@ fn replace_profile(_: Anyone<NoLimit>, request: Request, id: Int, surveyed: Prof
     link.revision += 1
     state.links.put(id, link)
     http.json_of(200, saved(id, link))
+  })
+}
+
+data Labels is Json { name: Name, flagged: Bool }
+
+// The factor doesn't depend on these, so the revision and its answer stay.
+fn relabel(_: Anyone<NoLimit>, request: Request, id: Int, patch: http.Patch<Labels>) -> Response {
+  database.write(request, rules.no_caller(), (state, _) => {
+    var link = error.found(state.links.get(id))
+    labels = patch.applied_to(Labels { name: link.name, flagged: link.is_flagged })
+    link.name = labels.name
+    link.is_flagged = labels.flagged
+    state.links.put(id, link)
+    http.json_of(200, saved(id, link))
+  })
+}
+
+fn remove(_: Anyone<NoLimit>, request: Request, id: Int) -> Response {
+  database.write(request, rules.no_caller(), (state, _) => {
+    if not state.links.has(id) { fail error.not_found() }
+    state.links.remove(id)
+    http.empty(204)
   })
 }

@@ -1,6 +1,8 @@
 // These tests run the real server on a simulated network, disk and clock.
 import json
 import tasks
+import server/access_test { Customer }
+import server/request_search
 import server/scenarios { Reply, anonymous, kill, start }
 import ./profile { GroundHeight }
 import ./samples
@@ -59,7 +61,7 @@ test "links are numbered in order, even across a crash" {
   with_server(() => {
     first = add_link("ridge", 50)
     expect first.status() == 201
-    expect first.body == `{"id":1,"name":"ridge","revision":1}`
+    expect first.body == `{"id":1,"name":"ridge","revision":1,"flagged":false}`
     kill()
     start([])
     expect add_link("valley", 20).int_at("id") == 2
@@ -196,4 +198,42 @@ test "whatever fails during an edit, the answer is for the profile that's stored
     revision = resurvey(1, 20).int_at("revision")
     expect answer_in(report(1)) == (revision, "0.48")
   })
+}
+
+test "a link is flagged or renamed without a new revision, and a survey keeps its flag" {
+  with_server(() => {
+    _ = add_link("ridge", 50)
+    _ = report(1)
+    expect anonymous().patch("/links/1", `{"flagged":true}`).text_at("name") == "ridge"
+    renamed = anonymous().patch("/links/1", `{"name":"crest"}`)
+    expect renamed.body == `{"id":1,"name":"crest","revision":1,"flagged":true}`
+    expect report(1).text_at("name") == "crest" and report(1).json_at("flagged") == "true"
+    expect resurvey(1, 20).json_at("flagged") == "true"
+
+    _ = anonymous().patch("/links/1", `{"flagged":false}`)
+    expect anonymous().get("/links/1").json_at("flagged") == "false"
+    expect anonymous().patch("/links/1", `{"revision":1}`).status() == 400
+    expect anonymous().patch("/links/2", `{"flagged":true}`).status() == 404
+  })
+}
+
+test "a removed link's answer is gone, and the next link doesn't inherit it" {
+  with_server(() => {
+    _ = add_link("ridge", 50)
+    _ = report(1)
+    expect anonymous().delete("/links/1").status() == 204
+    expect anonymous().delete("/links/1").status() == 404
+    expect report(1).status() == 404
+    expect add_link("ridge", 20).int_at("id") == 2
+    expect answer_in(report(2)) == (1, "0.48")
+  })
+}
+
+fn set_up_planner(name: Str) -> Customer {
+  _ = resurvey(add_link(name, 50).int_at("id"), 63)
+  Customer { people: [anonymous()] }
+}
+
+test "no sequence of requests breaks a rule or gets a 500" (seed: request_search.Seed) {
+  request_search.run(with_server, seed, set_up_planner)
 }

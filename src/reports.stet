@@ -16,6 +16,7 @@ data Report {
   id: Int,
   name: Text,
   revision: Int,
+  flagged: Bool,
   status: Status,
   critical_k: Factor?,
   obstacle: Point,
@@ -29,6 +30,7 @@ fn report_on(request: Request, id: Int, link: Link) -> Report {
     id,
     name: link.name,
     revision: link.revision,
+    flagged: link.is_flagged,
     status: if critical.factor is none { :obstructed } else { :clears },
     critical_k: critical.factor,
     obstacle: critical.obstacle,

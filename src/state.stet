@@ -6,7 +6,7 @@ import ./profile { Profile }
 pub type Name = Text where 1 <= it.char_count() <= 200
 
 // The profile is Frozen so that a request can keep it without copying its points.
-pub data Link { name: Name, revision: Int = 1, profile: Frozen<Profile> }
+pub data Link { name: Name, revision: Int = 1, is_flagged: Bool = false, profile: Frozen<Profile> }
 
 pub type State {
   pub links: store.Table<Int, Link> = store.Table(),  // by id
