@@ -51,6 +51,11 @@ fn is_clear(profile: Profile, point: Point, k: Trial) -> Bool {
 // `obstacle` is a point that fails one hundredth below the factor, or else at the top of the range.
 pub data Critical is Json { factor: Factor?, obstacle: Point }
 
+// Whether the link loses its clearance in air whose factor is `k`.
+pub fn Critical.fades_at(self, k: Factor) -> Bool {
+  if @factor is some(needed) { k < needed } else { true }
+}
+
 // A larger factor only flattens the earth, so a point that's clear stays clear. One pass is then
 // enough, which raises the factor as far as each point needs.
 pub fn critical(profile: Profile) -> Critical {

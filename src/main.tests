@@ -229,6 +229,42 @@ test "a removed link's answer is gone, and the next link doesn't inherit it" {
   })
 }
 
+fn listed_ids(query: Str) -> List<Int> {
+  register = anonymous().get("/links{query}")
+  List.filled_by(register.int_at("links.size"), i => register.int_at("links.{i}.id"))
+}
+
+// Their factors are 0.86, 0.48, none, 1.34 and 0.86.
+fn add_five_links() {
+  hills: List<GroundHeight> = [50, 20, 120, 63, 50]
+  for hill in hills { expect add_link("hill of {hill}", hill).status() == 201 }
+}
+
+test "the register states its range, and lists the worst links first" {
+  with_server(() => {
+    expect anonymous().get("/links").body == `{"range":{"lowest":0.01,"highest":10.00},"links":[]}`
+    add_five_links()
+    expect listed_ids("") == [3, 4, 1, 5, 2]
+    _ = resurvey(2, 70)
+    expect listed_ids("") == [3, 2, 4, 1, 5]
+    expect anonymous().get("/links").json_at("links.1") == report(2).body
+  })
+}
+
+test "the list can keep only the links that fade at a factor, or that are flagged" {
+  with_server(() => {
+    add_five_links()
+    expect listed_ids("?fades_at=0.85") == [3, 4, 1, 5]
+    expect listed_ids("?fades_at=0.86") == [3, 4]
+    expect listed_ids("?fades_at=10") == [3]
+    expect anonymous().get("/links?fades_at=10.01").status() == 400
+
+    for id in [2, 4] { _ = anonymous().patch("/links/{id}", `{"flagged":true}`) }
+    expect listed_ids("?flagged=true") == [4, 2] and listed_ids("?flagged=false") == [3, 1, 5]
+    expect listed_ids("?flagged=true&fades_at=0.67") == [4]
+  })
+}
+
 fn set_up_planner(name: Str) -> Customer {
   _ = resurvey(add_link(name, 50).int_at("id"), 63)
   Customer { people: [anonymous()] }

@@ -3,12 +3,19 @@ import error
 import json { Json }
 import server/http { Anyone, Request }
 import server/verbs { Verbs }
-import ./clearance { Factor }
+import ./clearance { Critical, Factor }
 import ./factors
 import ./profile { Point }
 import ./state { database, Link }
 
-pub fn add_routes(edit router: http.Router<()>) { router.read("GET /links/:id/critical-k", show) }
+pub fn add_routes(edit router: http.Router<()>) {
+  router.read("GET /links/:id/critical-k", show)
+
+  // After a restart, the whole register's factors may have to be worked out.
+  router.with(http.Options { time_limit: 5m, slow: :finish }, group => {
+    group.read("GET /links", list)
+  })
+}
 
 type Status = clears | obstructed
 
@@ -24,8 +31,7 @@ data Report {
 
 Report is Json { writes_null = true }
 
-fn report_on(request: Request, id: Int, link: Link) -> Report {
-  critical = factors.critical_of(request, id, link)
+fn Report.new(id: Int, link: Link, critical: Critical) -> Report {
   Report {
     id,
     name: link.name,
@@ -38,5 +44,30 @@ fn report_on(request: Request, id: Int, link: Link) -> Report {
 }
 
 fn show(_: Anyone, request: Request, id: Int) -> Report {
-  report_on(request, id, error.found(database.read(request, state => state.links.get(id))))
+  link = error.found(database.read(request, state => state.links.get(id)))
+  Report(id, link, factors.critical_of(request, id, link))
+}
+
+data Filter is http.Query { flagged: Bool?, fades_at: Factor? }
+
+// Obstructed links come first, and then those that need the highest factor. Ties are in id order.
+fn worst_first(request: Request, filter: Filter) -> List<Report> {
+  var reports = List<Report>()
+  for (id, link) in database.read(request, state => state.links.all().to_list()) {
+    if filter.flagged is some(flagged) and link.is_flagged != flagged { continue }
+    critical = factors.critical_of(request, id, link)
+    if filter.fades_at is some(k) and not critical.fades_at(k) { continue }
+    reports.push(Report(id, link, critical))
+  }
+
+  reports.sort_by(report => if report.critical_k is some(k) { (1, -k.units) } else { (0, 0) })
+  reports
+}
+
+data Range is Json { lowest: Factor, highest: Factor }
+data Register is Json { range: Range, links: List<Report> }
+
+fn list(_: Anyone, request: Request, filter: Filter) -> Register {
+  range = Range { lowest: clearance.lowest_factor, highest: clearance.highest_factor }
+  Register { range, links: worst_first(request, filter) }
 }
