@@ -1,4 +1,5 @@
 // These tests run the real server on a simulated network, disk and clock.
+import csv
 import json
 import tasks
 import server/access_test { Customer }
@@ -262,6 +263,38 @@ test "the list can keep only the links that fade at a factor, or that are flagge
     for id in [2, 4] { _ = anonymous().patch("/links/{id}", `{"flagged":true}`) }
     expect listed_ids("?flagged=true") == [4, 2] and listed_ids("?flagged=false") == [3, 1, 5]
     expect listed_ids("?flagged=true&fades_at=0.67") == [4]
+  })
+}
+
+// The spreadsheet's rows, without its headings.
+fn downloaded(query: Str) -> List<List<Text>> {
+  copy csv.rows(anonymous().get("/links.csv{query}").body, ',')[1..]
+}
+
+test "the spreadsheet has each link with its current factor" {
+  with_server(() => {
+    _ = add_link("Ærø ridge", 50)
+    _ = add_link("peak", 120)
+    _ = anonymous().patch("/links/2", `{"flagged":true}`)
+    sheet = anonymous().get("/links.csv")
+    expect sheet.header("content-type") == "text/csv; charset=utf-8"
+    expect sheet.header("content-disposition").contains("links.csv")
+    expect sheet.bytes().starts_with("\u{feff}")  // so that Excel reads it as UTF-8
+    expect sheet.body.lines() == [
+      "id,name,revision,flagged,length_m,frequency_mhz,status,critical_k,obstacle_distance_m,obstacle_ground_m",
+      "2,peak,1,true,40000.00,6000.000,obstructed,,20000.00,120.00",
+      "1,Ærø ridge,1,false,40000.00,6000.000,clears,0.86,20000.00,50.00",
+    ]
+
+    _ = resurvey(1, 63)
+    expect downloaded("?flagged=false").map(row => (row[0], row[2], row[7])) == [("1", "2", "1.34")]
+  })
+}
+
+test "a name can't run as a formula, turn into a date or break its row" {
+  with_server(() => {
+    for name in ["Site 4", "=1+1", "3-12", "east, \"new\"\nmast"] { _ = add_link(name, 50) }
+    expect downloaded("").map(row => row[1]) == ["Site 4", "'=1+1", "'3-12", "east, \"new\"\nmast"]
   })
 }
 

@@ -1,7 +1,9 @@
-// The routes that report critical factors.
+// The routes that report critical factors: for one link, as a list, and as a spreadsheet.
+import csv
 import error
 import json { Json }
-import server/http { Anyone, Request }
+import server/http { Anyone, Request, Response }
+import server/sheets
 import server/verbs { Verbs }
 import ./clearance { Critical, Factor }
 import ./factors
@@ -14,10 +16,22 @@ pub fn add_routes(edit router: http.Router<()>) {
   // After a restart, the whole register's factors may have to be worked out.
   router.with(http.Options { time_limit: 5m, slow: :finish }, group => {
     group.read("GET /links", list)
+    group.read("GET /links.csv", download)
   })
 }
 
+// A link, with the answer for the revision that it's at.
+data Entry { id: Int, link: Link, critical: Critical }
+
+fn Entry.new(request: Request, id: Int, link: Link) -> Entry {
+  Entry { id, link, critical: factors.critical_of(request, id, link) }
+}
+
 type Status = clears | obstructed
+
+fn Entry.status(self) -> Status {
+  if @critical.factor is none { :obstructed } else { :clears }
+}
 
 data Report {
   id: Int,
@@ -31,37 +45,37 @@ data Report {
 
 Report is Json { writes_null = true }
 
-fn Report.new(id: Int, link: Link, critical: Critical) -> Report {
+fn Entry.report(self) -> Report {
   Report {
-    id,
-    name: link.name,
-    revision: link.revision,
-    flagged: link.is_flagged,
-    status: if critical.factor is none { :obstructed } else { :clears },
-    critical_k: critical.factor,
-    obstacle: critical.obstacle,
+    id: @id,
+    name: @link.name,
+    revision: @link.revision,
+    flagged: @link.is_flagged,
+    status: @status(),
+    critical_k: @critical.factor,
+    obstacle: @critical.obstacle,
   }
 }
 
 fn show(_: Anyone, request: Request, id: Int) -> Report {
   link = error.found(database.read(request, state => state.links.get(id)))
-  Report(id, link, factors.critical_of(request, id, link))
+  Entry(request, id, link).report()
 }
 
 data Filter is http.Query { flagged: Bool?, fades_at: Factor? }
 
 // Obstructed links come first, and then those that need the highest factor. Ties are in id order.
-fn worst_first(request: Request, filter: Filter) -> List<Report> {
-  var reports = List<Report>()
+fn worst_first(request: Request, filter: Filter) -> List<Entry> {
+  var entries = List<Entry>()
   for (id, link) in database.read(request, state => state.links.all().to_list()) {
     if filter.flagged is some(flagged) and link.is_flagged != flagged { continue }
-    critical = factors.critical_of(request, id, link)
-    if filter.fades_at is some(k) and not critical.fades_at(k) { continue }
-    reports.push(Report(id, link, critical))
+    entry = Entry(request, id, link)
+    if filter.fades_at is some(k) and not entry.critical.fades_at(k) { continue }
+    entries.push(entry)
   }
 
-  reports.sort_by(report => if report.critical_k is some(k) { (1, -k.units) } else { (0, 0) })
-  reports
+  entries.sort_by(entry => if entry.critical.factor is some(k) { (1, -k.units) } else { (0, 0) })
+  entries
 }
 
 data Range is Json { lowest: Factor, highest: Factor }
@@ -69,5 +83,33 @@ data Register is Json { range: Range, links: List<Report> }
 
 fn list(_: Anyone, request: Request, filter: Filter) -> Register {
   range = Range { lowest: clearance.lowest_factor, highest: clearance.highest_factor }
-  Register { range, links: worst_first(request, filter) }
+  Register { range, links: worst_first(request, filter).map(entry => entry.report()) }
+}
+
+const headings: List<Text> = [
+  "id", "name", "revision", "flagged", "length_m", "frequency_mhz", "status", "critical_k",
+  "obstacle_distance_m", "obstacle_ground_m",
+]
+
+fn Entry.cells(self) -> List<Text> {
+  [
+    "{@id}",
+    @link.name,
+    "{@link.revision}",
+    "{@link.is_flagged}",
+    "{@link.profile.length_m}",
+    "{@link.profile.frequency_mhz}",
+    @status().name,
+    if @critical.factor is some(k) { "{k}" } else { "" },
+    "{@critical.obstacle.distance_m}",
+    "{@critical.obstacle.ground_m}",
+  ]
+}
+
+fn download(_: Anyone, request: Request, filter: Filter) -> Response {
+  // Names are :words, so that a spreadsheet doesn't turn one such as 3-12 into a date.
+  var sheet = csv.Writer.for_people(',', [:general, :words])
+  sheet.write_row(headings)
+  for entry in worst_first(request, filter) { sheet.write_row(entry.cells()) }
+  sheets.download("links.csv", sheet)
 }
