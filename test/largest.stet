@@ -1,0 +1,90 @@
+// Sends the largest profiles through the built server, on real sockets and files.
+import exec
+import json { Json }
+import settings
+import web
+
+const max_points = 10_000
+const link_count = 200
+
+data Tower { ground_m: F64, antenna_m: F64 }
+data Point { distance_m: F64, ground_m: F64 }
+
+data Profile is Json {
+  length_m: F64,
+  frequency_mhz: F64,
+  tower_a: Tower,
+  tower_b: Tower,
+  points: List<Point>,
+}
+
+data NewLink is Json { name: Text, profile: Profile }
+data Details is Json { profile: Profile }
+data Saved is Json { id: Int }
+data Report is Json { revision: Int, critical_k: F64 }
+data Register is Json { links: List<Report> }
+
+// Starts the server, and waits until it says that it's ready.
+fn start() -> exec.Child {
+  program = settings.program("PROGRAM") else panic("PROGRAM isn't set")
+  options = exec.Start { output: :pipe, error: :inherit, overrides: exec.any_environment() }
+  :started(server) = exec.start(program, options) else panic("the server didn't start")
+  if Exec.stream(server, :output)?.next() is none { panic("the server didn't start") }
+  server
+}
+
+// A 40 km link over the sea, with a point every 2 m and a hill halfway along.
+fn profile_of(point_count: Int, hill: F64) -> Profile {
+  points = List.filled_by(point_count, i => {
+    distance = F64(10_000 + 2 * i)
+    Point { distance_m: distance, ground_m: if distance == 20_000 { hill } else { 0 } }
+  })
+
+  tower = Tower { ground_m: 70, antenna_m: 30 }
+  Profile { length_m: 40_000, frequency_mhz: 6_000, tower_a: tower, tower_b: tower, points }
+}
+
+fn status_of_edit(api: web.Client, profile: Profile) -> Int {
+  body = json.pretty(json.encode(profile))
+  edit_request = web.Request { method: "PUT", body: :bytes("application/json", body.bytes) }
+  api.send("/links/1/profile", edit_request).status() else panic("the edit got no reply")
+}
+
+fn time_list(api: web.Client, worst: Report) -> Duration {
+  started = Clock.monotonic()
+  links = api.get_json<Register>("/links").links
+  if links.size != link_count or links[0] != worst { panic("the list is wrong") }
+  Clock.monotonic() - started
+}
+
+fn main() {
+  url = settings.url("URL") else panic("URL isn't set")
+  api = web.Client { site: web.site(url) }
+  var server = start()
+
+  new_link = json.encode(NewLink { name: "ridge", profile: profile_of(max_points, hill: 50) })
+  for _ in 0..link_count { _ = api.post_json<Saved>("/links", new_link) }
+  if api.get_json<Details>("/links/1").profile != profile_of(max_points, hill: 50) {
+    panic("the profile didn't read back")
+  }
+
+  if api.get_json<Report>("/links/1/critical-k").critical_k != 0.86 { panic("the factor is wrong") }
+  if status_of_edit(api, profile_of(max_points + 1, hill: 63)) != 400 {
+    panic("no limit on points")
+  }
+
+  if status_of_edit(api, profile_of(max_points, hill: 63)) != 200 { panic("the edit was refused") }
+  edited = Report { revision: 2, critical_k: 1.34 }
+  if api.get_json<Report>("/links/1/critical-k") != edited { panic("the old answer was kept") }
+
+  // After a restart, the first list has to work out every factor, and the later ones don't.
+  _ = exec.stop(server, :kill, 0s)
+  server = start()
+  first = time_list(api, edited)
+  later = min(time_list(api, edited), min(time_list(api, edited), time_list(api, edited)))
+  if later * 3 > first { panic("the answers weren't kept") }
+
+  rows = api.get("/links.csv").body.count(byte => byte == '\n')
+  if rows != link_count + 1 { panic("the spreadsheet is incomplete") }
+  if exec.stop(server, :term, 10s) is not :exited(0) { panic("the server didn't stop cleanly") }
+}
