@@ -8,9 +8,13 @@
 //
 // and the point is clear if beam − ground − bulge ≥ 0.6 × radius. This is decided in whole numbers,
 // so rounding never moves an answer across a hundredth.
+part proofs/clearance
+
 import big { Integer }
 import json { Json }
+import ./fraction { Fraction, ratio }
 import ./profile { Point, Profile, Tower }
+import ./textbook { keeps_clearance, link_clears }
 
 pub type K = Decimal(2)
 
@@ -28,6 +32,10 @@ const light_cm_per_second = 29_979_245_800
 fn top_cm(tower: Tower) -> Int { tower.ground_m.units + tower.antenna_m.units }
 
 fn is_clear(profile: Profile, point: Point, k: Trial) -> Bool {
+  proved require point.distance_m < profile.length_m
+  claim result == keeps_clearance(profile, point, k.units)
+
+  proof without_fractions(profile, point, k.units)
   length = profile.length_m.units
   (d1, d2) = (point.distance_m.units, length - point.distance_m.units)
 
@@ -59,11 +67,33 @@ pub fn Critical.fades_at(self, k: Factor) -> Bool {
 // A larger factor only flattens the earth, so a point that's clear stays clear. One pass is then
 // enough, which raises the factor as far as each point needs.
 pub fn critical(profile: Profile) -> Critical {
+  claim never panics except ["deep recursion"]
+  claim terminates
+  claim profile.points.has(result.obstacle)
+
+  // A factor is within the range. At it every point is clear, and one hundredth lower one isn't.
+  claim if result.factor is some(k) {
+    1 <= k.units <= 1_000
+      and link_clears(profile, k.units)
+      and not keeps_clearance(profile, result.obstacle, k.units - 1)
+  }
+
+  claim if result.factor is none { not keeps_clearance(profile, result.obstacle, 1_000) }
+
   var k: Trial = 0, obstacle = profile.points[0]
-  for point in profile.points {
+  for at, point in profile.points {
+    invariant is_best_for(profile, at, k, obstacle) and (at == 0 or k > 0)
+
     while not is_clear(profile, point, k) {
+      invariant is_best_for(profile, at, k, obstacle)
+      decreases highest_factor.units - k.units
+
       obstacle = point
       if k == highest_factor { return Critical { factor: none, obstacle } }
+      prove every i in 0..at { keeps_clearance(profile, profile.points[i], k.units + 1) } by {
+        stays_clear(profile, profile.points[i], k.units, k.units + 1)
+      }
+
       k += 0.01
     }
   }

@@ -1,0 +1,41 @@
+// What "60% of the first Fresnel zone is clear" means, in meters and exact fractions. The claims in
+// clearance.stet are made against this, so it must share no code or constant with that module.
+import ./fraction { Fraction, ratio, whole }
+import ./profile { Point, Profile, Tower }
+
+spec fn meters(centimeters: Int) -> Fraction { ratio(centimeters, 100) }
+
+spec fn top(tower: Tower) -> Fraction { meters(tower.ground_m.units + tower.antenna_m.units) }
+
+// The product of the point's distances to the two towers.
+spec fn spread(profile: Profile, point: Point) -> Fraction {
+  meters(point.distance_m.units).times(meters(profile.length_m.units - point.distance_m.units))
+}
+
+// How far the beam is above the ground at this point, once the earth's bulge is added.
+pub spec fn headroom(profile: Profile, point: Point, hundredths: Int) -> Fraction {
+  (top_a, top_b) = (top(profile.tower_a), top(profile.tower_b))
+  beam = top_a.plus(top_b.minus(top_a).times(ratio(point.distance_m.units, profile.length_m.units)))
+  effective_radius = ratio(hundredths, 100).times(whole(6_371_000))
+  bulge = spread(profile, point).over(whole(2).times(effective_radius))
+  beam.minus(meters(point.ground_m.units)).minus(bulge)
+}
+
+// The square of the first Fresnel zone's radius at this point.
+pub spec fn radius_squared(profile: Profile, point: Point) -> Fraction {
+  hertz = ratio(profile.frequency_mhz.units, 1_000).times(whole(1_000_000))
+  wavelength = whole(299_792_458).over(hertz)
+  wavelength.times(spread(profile, point)).over(meters(profile.length_m.units))
+}
+
+// At a factor of 0 the bulge has no bound, so nothing is clear.
+pub spec fn keeps_clearance(profile: Profile, point: Point, hundredths: Int) -> Bool {
+  if hundredths <= 0 { return false }
+  (room, share) = (headroom(profile, point, hundredths), ratio(60, 100))
+  room.is_at_least(whole(0))
+    and room.times(room).is_at_least(share.times(share).times(radius_squared(profile, point)))
+}
+
+pub spec fn link_clears(profile: Profile, hundredths: Int) -> Bool {
+  every point in profile.points { keeps_clearance(profile, point, hundredths) }
+}
