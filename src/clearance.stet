@@ -100,3 +100,37 @@ pub fn critical(profile: Profile) -> Critical {
 
   Critical { factor: k, obstacle }
 }
+
+// A link is said to fade at just those factors where some point loses its clearance. So no lower
+// factor clears it, every higher one does, and none in the range clears an obstructed link.
+pub proof fn fades_just_when_blocked(profile: Profile, k: Factor) {
+  claim critical(profile).fades_at(k) == not link_clears(profile, k.units)
+
+  found = critical(profile)
+  if found.factor is some(needed) {
+    if k < needed {
+      stays_clear(profile, found.obstacle, k.units, needed.units - 1)
+    } else {
+      prove every point in profile.points { keeps_clearance(profile, point, k.units) } by {
+        stays_clear(profile, point, needed.units, k.units)
+      }
+    }
+  } else {
+    stays_clear(profile, found.obstacle, k.units, highest_factor.units)
+  }
+}
+
+// A link never gets a factor if the ground reaches the straight line between its antennas.
+pub proof fn never_through_a_hill(profile: Profile, point: Point) {
+  require profile.points.has(point)
+
+  spec (length, d1) = (profile.length_m.units, point.distance_m.units)
+  spec (a, b) = (profile.tower_a, profile.tower_b)
+  claim if critical(profile).factor is not none {
+    point.ground_m.units * length
+      < (a.ground_m.units + a.antenna_m.units) * (length - d1)
+        + (b.ground_m.units + b.antenna_m.units) * d1
+  }
+
+  if critical(profile).factor is some(k) { without_fractions(profile, point, k.units) }
+}
