@@ -111,6 +111,7 @@ pub proof fn fades_just_when_blocked(profile: Profile, k: Factor) {
     if k < needed {
       stays_clear(profile, found.obstacle, k.units, needed.units - 1)
     } else {
+      // Each point is clear at the critical factor, and so above it.
       prove every point in profile.points { keeps_clearance(profile, point, k.units) } by {
         stays_clear(profile, point, needed.units, k.units)
       }

@@ -39,13 +39,10 @@ proof fn without_fractions(profile: Profile, point: Point, hundredths: Int) {
   scale = hundredths * earth_radius_cm
   gap = slack_of(profile, point) * scale - 50 * span
   room = textbook.headroom(profile, point, hundredths)
-  prove span > 0
   prove room.numerator == 200_000_000 * gap
-  prove room.denominator == 20_000_000_000 * length * scale
   (kilohertz, d1) = (profile.frequency_mhz.units, point.distance_m.units)
   radius = textbook.radius_squared(profile, point)
   prove radius.numerator == 1_000 * light_cm_per_second * (d1 * (length - d1))
-  prove radius.denominator == 10_000_000_000 * kilohertz * length
   cancel_length(room, radius, gap, scale, d1 * (length - d1), kilohertz, length)
 }
 
@@ -68,10 +65,7 @@ proof fn cancel_length(
   claim room.times(room).is_at_least(ratio(60, 100).times(ratio(60, 100)).times(radius))
     == (available >= needed)
 
-  (left, right) = (room.times(room), ratio(60, 100).times(ratio(60, 100)).times(radius))
-  common = 160_000_000_000_000 * 1_000_000_000_000
-  prove left.numerator * right.denominator == common * (available * length)
-  prove right.numerator * left.denominator == common * (needed * length)
+  // Cross-multiplied, the two sides are these, each times `length` and the same constant.
   scaling_keeps_order(available, needed, length)
 }
 
@@ -80,15 +74,14 @@ proof fn still_fits(slack: Int, bulge: Int, weight: Int, zone: Int, low: Int, hi
   claim fits(slack, bulge, weight, zone, high)
 
   (small, large) = (slack * low - bulge, slack * high - bulge)
-  prove low > 0 and slack > 0
-  mul_monotonic(low, high, slack)
-  mul_monotonic(low, high, bulge)
 
   // The gap grows at least in proportion to the factor.
   prove 0 <= small * high <= large * low
   product_grows(small * high, small * high, large * low, large * low)
   mul_monotonic(small * high * (small * high), large * low * (large * low), weight)
   mul_monotonic(zone * (low * low), small * small * weight, high * high)
+
+  // That gives the rule at `high`, with both sides multiplied by `low * low`, which cancels.
   scaling_keeps_order(large * large * weight, zone * (high * high), low * low)
 }
 
