@@ -20,8 +20,16 @@ fn add_link(name: Str, hill: GroundHeight) -> Reply {
   anonymous().post("/links", new_link(name, hill))
 }
 
+fn put_profile(id: Int, profile_json: Str) -> Reply {
+  anonymous().put("/links/{id}/profile", profile_json)
+}
+
 fn resurvey(id: Int, hill: GroundHeight) -> Reply {
-  anonymous().put("/links/{id}/profile", json.encode(samples.with_hill(hill)))
+  put_profile(id, json.encode(samples.with_hill(hill)))
+}
+
+fn rename(id: Int, name: Str) -> Reply {
+  anonymous().patch("/links/{id}", json.object().put("name", name).finish())
 }
 
 fn has_profile(id: Int, revision: Int, hill: GroundHeight) -> Bool {
@@ -95,6 +103,86 @@ test "a link needs a name, a point, and measurements that make sense" {
     expect is_refused(add_profile(profile_at(["500.001"])), "distance_m")
     expect is_refused(add_profile(good.replace("6000", "0")), "frequency_mhz")
     expect is_refused(add_profile(good.replace("30", "-1")), "antenna_m")
+  })
+}
+
+test "a name may have 200 characters and not 201, however many bytes they take" {
+  with_server(() => {
+    for letter in ["a", "é", "📡"] {
+      (longest, too_long) = (letter.repeat(200), letter.repeat(201))
+      expect is_refused(add_link(too_long, 50), "1 to 200 characters")
+      id = add_link(longest, 50).int_at("id")
+
+      expect rename(id, letter).text_at("name") == letter
+      expect is_refused(rename(id, too_long), "1 to 200 characters")
+      expect is_refused(rename(id, ""), "1 to 200 characters")
+      expect report(id).text_at("name") == letter
+      expect rename(id, longest).text_at("name") == longest
+    }
+  })
+}
+
+// The JSON of a profile that has `value` in the field at `path`.
+fn profile_with(path: Str, value: Str) -> Text {
+  var text = `{"length_m":<length_m>,"frequency_mhz":<frequency_mhz>,`
+    + `"tower_a":{"ground_m":<tower_a.ground_m>,"antenna_m":<tower_a.antenna_m>},`
+    + `"tower_b":{"ground_m":<tower_b.ground_m>,"antenna_m":<tower_b.antenna_m>},`
+    + `"points":[{"distance_m":0.01,"ground_m":<points.0.ground_m>}]}`
+
+  text = text.replace("<{path}>", value)
+  for other in measurements { text = text.replace("<{other.path}>", "1000") }
+  text
+}
+
+// A field's lowest and highest values, and those that it refuses: one step past each end, and one
+// that has a decimal place too many.
+data Measurement { path: Text, ends: List<Text>, refused: List<Text> }
+
+fn ground_at(path: Str) -> Measurement {
+  Measurement { path, ends: ["-10000.00", "10000.00"], refused: ["-10000.01", "10000.01", "5.001"] }
+}
+
+fn antenna_at(path: Str) -> Measurement {
+  Measurement { path, ends: ["0.00", "10000.00"], refused: ["-0.01", "10000.01", "5.001"] }
+}
+
+const measurements: List<Measurement> = [
+  // The shortest link is the one that just has room for a point.
+  Measurement {
+    path: "length_m",
+    ends: ["0.02", "1000000.00"],
+    refused: ["0", "1000000.01", "5.001"],
+  },
+  Measurement {
+    path: "frequency_mhz",
+    ends: ["1.000", "1000000.000"],
+    refused: ["0.999", "1000000.001", "5.0001"],
+  },
+  ground_at("tower_a.ground_m"),
+  ground_at("tower_b.ground_m"),
+  ground_at("points.0.ground_m"),
+  antenna_at("tower_a.antenna_m"),
+  antenna_at("tower_b.antenna_m"),
+]
+
+test "each measurement is accepted at its bounds, and refused just past them" {
+  with_server(() => {
+    for field in measurements {
+      for value in field.ends {
+        id = add_profile(profile_with(field.path, value)).int_at("id")
+        expect put_profile(id, profile_with(field.path, value)).status() == 200
+        expect anonymous().get("/links/{id}").json_at("profile.{field.path}") == value
+        expect report(id).status() == 200
+      }
+
+      named = field.path.replace(".0", "[0]")
+      for value in field.refused {
+        expect is_refused(add_profile(profile_with(field.path, value)), named)
+        expect is_refused(put_profile(1, profile_with(field.path, value)), named)
+      }
+    }
+
+    expect listed_ids("").size == 2 * measurements.size and report(1).int_at("revision") == 2
   })
 }
 
