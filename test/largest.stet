@@ -3,8 +3,10 @@ import exec
 import json { Json }
 import settings
 import web
+import ./built { start }
 
 const max_points = 10_000
+const max_body = 2_000_000
 const link_count = 200
 
 data Tower { ground_m: F64, antenna_m: F64 }
@@ -24,15 +26,6 @@ data Saved is Json { id: Int }
 data Report is Json { revision: Int, critical_k: F64 }
 data Register is Json { links: List<Report> }
 
-// Starts the server, and waits until it says that it's ready.
-fn start() -> exec.Child {
-  program = settings.program("PROGRAM") else panic("PROGRAM isn't set")
-  options = exec.Start { output: :pipe, error: :inherit, overrides: exec.any_environment() }
-  :started(server) = exec.start(program, options) else panic("the server didn't start")
-  if Exec.stream(server, :output)?.next() is none { panic("the server didn't start") }
-  server
-}
-
 // A 40 km link over the sea, with a point every 2 m and a hill halfway along.
 fn profile_of(point_count: Int, hill: F64) -> Profile {
   points = List.filled_by(point_count, i => {
@@ -44,10 +37,20 @@ fn profile_of(point_count: Int, hill: F64) -> Profile {
   Profile { length_m: 40_000, frequency_mhz: 6_000, tower_a: tower, tower_b: tower, points }
 }
 
+fn status_of(api: web.Client, method: Str, path: Url, body: Str) -> Int {
+  request = web.Request { method, body: :bytes("application/json", body.bytes) }
+  api.send(path, request).status() else panic("a request got no reply")
+}
+
 fn status_of_edit(api: web.Client, profile: Profile) -> Int {
-  body = json.pretty(json.encode(profile))
-  edit_request = web.Request { method: "PUT", body: :bytes("application/json", body.bytes) }
-  api.send("/links/1/profile", edit_request).status() else panic("the edit got no reply")
+  status_of(api, "PUT", "/links/1/profile", json.pretty(json.encode(profile)))
+}
+
+// The body is padded with spaces to the limit, and then to one byte more.
+fn check_body_limit(api: web.Client, method: Str, path: Url, body: Str, accepted: Int) {
+  padded = body.pad_end(max_body)
+  if status_of(api, method, path, padded) != accepted { panic("a body of 2 MB was refused") }
+  if status_of(api, method, path, padded + " ") != 413 { panic("no limit on a body") }
 }
 
 fn time_list(api: web.Client, worst: Report) -> Duration {
@@ -86,5 +89,9 @@ fn main() {
 
   rows = api.get("/links.csv").body.count(byte => byte == '\n')
   if rows != link_count + 1 { panic("the spreadsheet is incomplete") }
+
+  check_body_limit(api, "POST", "/links", new_link, accepted: 201)
+  surveyed = json.encode(profile_of(max_points, hill: 63))
+  check_body_limit(api, "PUT", "/links/1/profile", surveyed, accepted: 200)
   if exec.stop(server, :term, 10s) is not :exited(0) { panic("the server didn't stop cleanly") }
 }
