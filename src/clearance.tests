@@ -1,6 +1,6 @@
 import random
 import ./profile { AntennaHeight, Distance, Frequency, GroundHeight, Megahertz, Meters }
-import ./samples { with_hill }
+import ./samples { with_hill, with_points }
 
 // Worked by hand. Halfway along, the zone's radius is 22.35 m, of which 60% is 13.41 m, and the
 // bulge is 31.39 m / k. So a hill of 50 m leaves 36.59 m for the bulge, and k is 0.858.
@@ -11,6 +11,8 @@ test "a hill halfway along sets the factor" {
 }
 
 test "the top of the range is reported, and a link that needs more is obstructed" {
+  expect critical(with_points([(10_000, 86.03)])).factor == 10
+  expect critical(with_points([(10_000, 86.04)])).factor is none
   expect critical(with_hill(83.44)).factor == 9.98
   expect critical(with_hill(83.45)).factor is none
   expect critical(with_hill(120)) == Critical { factor: none, obstacle: with_hill(120).points[1] }

@@ -379,6 +379,51 @@ test "the spreadsheet has each link with its current factor" {
   })
 }
 
+test "with unequal towers, it matters which is tower A" {
+  with_server(() => {
+    _ = add_profile(json.encode(samples.downhill()))
+    expect anonymous().get("/links/1").json_at("profile") == json.encode(samples.downhill())
+    expect answer_in(report(1)) == (1, "0.77")
+    expect report(1).json_at("obstacle") == `{"distance_m":30000.00,"ground_m":40.00}`
+
+    _ = put_profile(1, json.encode(samples.uphill()))
+    kill()
+    start([])
+    expect anonymous().get("/links/1").json_at("profile") == json.encode(samples.uphill())
+    expect answer_in(report(1)) == (2, "1.13")
+    expect downloaded("")[0][6..] == ["clears", "1.13", "10000.00", "50.00"]
+  })
+}
+
+test "each end of the range is reported, and listed in its place" {
+  with_server(() => {
+    _ = add_profile(profile_at(["500"]))
+    hills: List<GroundHeight> = [86.02, 86.03, 86.04]
+    for hill in hills {
+      _ = add_profile(json.encode(samples.with_points([(10_000, hill)])))
+    }
+
+    // The second time, the answers are the ones that were kept.
+    for _ in 0..2 {
+      expect answer_in(report(1)) == (1, "0.01") and report(1).text_at("status") == "clears"
+      expect answer_in(report(3)) == (1, "10.00") and report(3).text_at("status") == "clears"
+      expect answer_in(report(4)) == (1, "null") and report(4).text_at("status") == "obstructed"
+    }
+
+    expect downloaded("").map(row => (row[0], row[6], row[7])) == [
+      ("4", "obstructed", ""),
+      ("3", "clears", "10.00"),
+      ("2", "clears", "9.96"),
+      ("1", "clears", "0.01"),
+    ]
+
+    expect listed_ids("?fades_at=10") == [4] and listed_ids("?fades_at=9.99") == [4, 3]
+    expect listed_ids("?fades_at=0.01") == [4, 3, 2]
+    expect is_refused(anonymous().get("/links?fades_at=0"), "fades_at")
+    expect is_refused(anonymous().get("/links?fades_at=9.995"), "fades_at")
+  })
+}
+
 test "a name can't run as a formula, turn into a date or break its row" {
   with_server(() => {
     for name in ["Site 4", "=1+1", "3-12", "east, \"new\"\nmast"] { _ = add_link(name, 50) }
