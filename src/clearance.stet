@@ -14,7 +14,7 @@ import big { Integer }
 import json { Json }
 import ./fraction { Fraction, ratio }
 import ./profile { Point, Profile, Tower }
-import ./textbook { keeps_clearance, link_clears }
+import ./textbook { is_clear_before, is_first_to_fail, keeps_clearance, link_clears }
 
 pub type K = Decimal(2)
 
@@ -56,7 +56,8 @@ fn is_clear(profile: Profile, point: Point, k: Trial) -> Bool {
 }
 
 // `factor` is none if the link is obstructed, which means that no factor in the range clears it.
-// `obstacle` is a point that fails one hundredth below the factor, or else at the top of the range.
+// `obstacle` is the first point that fails one hundredth below the factor, or else at the top of
+// the range.
 pub data Critical is Json { factor: Factor?, obstacle: Point }
 
 // Whether the link loses its clearance in air whose factor is `k`.
@@ -69,17 +70,18 @@ pub fn Critical.fades_at(self, k: Factor) -> Bool {
 pub fn critical(profile: Profile) -> Critical {
   claim never panics except ["deep recursion"]
   claim terminates
-  claim profile.points.has(result.obstacle)
 
   // A factor is within the range. At it every point is clear, and one hundredth lower one isn't.
+  // Of several that aren't, the obstacle is the nearest to tower A.
   claim if result.factor is some(k) {
     1 <= k.units <= 1_000
       and link_clears(profile, k.units)
-      and not keeps_clearance(profile, result.obstacle, k.units - 1)
+      and is_first_to_fail(profile, result.obstacle, k.units - 1)
   }
 
-  claim if result.factor is none { not keeps_clearance(profile, result.obstacle, 1_000) }
+  claim if result.factor is none { is_first_to_fail(profile, result.obstacle, 1_000) }
 
+  proof clear_so_far(profile, 0, -1)
   var k: Trial = 0, obstacle = profile.points[0]
   for at, point in profile.points {
     invariant is_best_for(profile, at, k, obstacle) and (at == 0 or k > 0)
@@ -89,6 +91,7 @@ pub fn critical(profile: Profile) -> Critical {
       decreases highest_factor.units - k.units
 
       obstacle = point
+      proof clear_so_far(profile, at, k.units)
       if k == highest_factor { return Critical { factor: none, obstacle } }
       prove every i in 0..at { keeps_clearance(profile, profile.points[i], k.units + 1) } by {
         stays_clear(profile, profile.points[i], k.units, k.units + 1)

@@ -54,6 +54,22 @@ test "of two equal obstacles, the one nearer to tower A is named" {
   expect critical(Profile { ..with_hill(0), points }).obstacle.distance_m == 10_000
 }
 
+fn named_among(points: [(Distance, GroundHeight)]) -> (Factor?, Distance) {
+  found = critical(with_points(points))
+  (found.factor, found.obstacle.distance_m)
+}
+
+test "the obstacle is the nearest point that fails, even if a later one fails by more" {
+  // Each of the last two needs 0.86, and the first needs less.
+  expect named_among([(5_000, 40), (15_000, 52.4), (20_000, 50)]) == (0.86, 15_000)
+
+  // On an obstructed link, a point that's clear at just 10.00 isn't named.
+  expect named_among([(10_000, 86.03), (20_000, 90), (30_000, 500)]) == (none, 20_000)
+
+  // One hundredth below 0.01, every point fails.
+  expect named_among([(1, -5_000), (39_999, 0)]) == (0.01, 1)
+}
+
 // The textbook's formulas in floating point, which share nothing with the code. This returns the
 // meters that a point has to spare.
 fn textbook_margin(profile: Profile, point: Point, k: F64) -> F64 {
@@ -78,6 +94,10 @@ fn expect_as_in_textbook(profile: Profile) {
   } else {
     expect textbook_margin(profile, found.obstacle, 10.0) < rounding
   }
+
+  failing_k = if found.factor is some(factor) { F64(factor) - 0.01 } else { 10.0 }
+  nearer = profile.points.filter(point => point.distance_m < found.obstacle.distance_m)
+  expect nearer.all(point => textbook_margin(profile, point, failing_k) > -rounding)
 }
 
 // Terrain of a likely size, so that most factors fall inside the range and not at its ends.

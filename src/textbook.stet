@@ -39,3 +39,16 @@ pub spec fn keeps_clearance(profile: Profile, point: Point, hundredths: Int) -> 
 pub spec fn link_clears(profile: Profile, hundredths: Int) -> Bool {
   every point in profile.points { keeps_clearance(profile, point, hundredths) }
 }
+
+// Of the points that fail at this factor, `obstacle` is the nearest to tower A.
+pub spec fn is_first_to_fail(profile: Profile, obstacle: Point, hundredths: Int) -> Bool {
+  profile.points.has(obstacle)
+    and not keeps_clearance(profile, obstacle, hundredths)
+    and is_clear_before(profile, obstacle, hundredths)
+}
+
+pub spec fn is_clear_before(profile: Profile, obstacle: Point, hundredths: Int) -> Bool {
+  every point in profile.points {
+    if point.distance_m < obstacle.distance_m { keeps_clearance(profile, point, hundredths) }
+  }
+}

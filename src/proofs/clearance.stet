@@ -105,10 +105,30 @@ proof fn stays_clear(profile: Profile, point: Point, low: Int, high: Int) {
   }
 }
 
+// A later point is never nearer to tower A.
+proof fn stays_in_order(profile: Profile, first: Int, later: Int) {
+  require 0 <= first <= later < profile.points.size
+  claim profile.points[first].distance_m <= profile.points[later].distance_m
+
+  if first < later { stays_in_order(profile, first, later - 1) }
+}
+
+// So the points that are nearer than the one at `at` are those that come before it in the list.
+proof fn clear_so_far(profile: Profile, at: Int, hundredths: Int) {
+  require 0 <= at < profile.points.size
+  require every i in 0..at { keeps_clearance(profile, profile.points[i], hundredths) }
+  claim is_clear_before(profile, profile.points[at], hundredths)
+
+  prove every i in at..profile.points.size {
+    profile.points[at].distance_m <= profile.points[i].distance_m
+  } by {
+    stays_in_order(profile, at, i)
+  }
+}
+
 // The first `done` points are clear at `k`, and `obstacle` rules out anything lower.
 spec fn is_best_for(profile: Profile, done: Int, k: Trial, obstacle: Point) -> Bool {
   0 <= done <= profile.points.size
     and every i in 0..done { keeps_clearance(profile, profile.points[i], k.units) }
-    and profile.points.has(obstacle)
-    and not keeps_clearance(profile, obstacle, k.units - 1)
+    and is_first_to_fail(profile, obstacle, k.units - 1)
 }
