@@ -5,6 +5,7 @@ import server/http { Anyone, Created, NoLimit, Reply, Request, Response }
 import server/rules
 import server/verbs { Verbs }
 import ./profile { Profile }
+import ./rows
 import ./state { database, Link, Name }
 
 pub fn add_routes(edit router: http.Router<()>) {
@@ -40,7 +41,7 @@ fn add(_: Anyone<NoLimit>, request: Request, new: NewLink) -> Response {
 data Details is Json { id: Int, name: Text, revision: Int, flagged: Bool, profile: Profile }
 
 fn show(_: Anyone, request: Request, id: Int) -> Details {
-  link = error.found(database.read(request, state => state.links.get(id)))
+  link = rows.find(request, id).link
   Details {
     id,
     name: link.name,

@@ -5,12 +5,17 @@ import cores
 import settings
 import system
 import server/auth
+import server/cached
 import server/config
 import server/http
 import server/saved_state
+import ./factors
 import ./links
 import ./reports
 import ./state { database }
+
+// Nothing else can put an answer in the cache.
+claim never uses cached.any_answer except [factors.critical_of]
 
 fn add_routes(edit router: http.Router<()>) {
   links.add_routes(edit router)

@@ -1,6 +1,5 @@
 // The routes that report critical factors: for one link, as a list, and as a spreadsheet.
 import csv
-import error
 import json { Json }
 import server/http { Anyone, Request, Response }
 import server/sheets
@@ -8,7 +7,8 @@ import server/verbs { Verbs }
 import ./clearance { Critical, Factor }
 import ./factors
 import ./profile { Point }
-import ./state { database, Link }
+import ./rows { Row }
+import ./state { Link }
 
 pub fn add_routes(edit router: http.Router<()>) {
   router.read("GET /links/:id/critical-k", show)
@@ -23,8 +23,8 @@ pub fn add_routes(edit router: http.Router<()>) {
 // A link, with the answer for the revision that it's at.
 data Entry { id: Int, link: Link, critical: Critical }
 
-fn Entry.new(request: Request, id: Int, link: Link) -> Entry {
-  Entry { id, link, critical: factors.critical_of(request, id, link) }
+fn Entry.new(request: Request, row: Row) -> Entry {
+  Entry { id: row.id, link: row.link, critical: factors.critical_of(request, row) }
 }
 
 type Status = clears | obstructed
@@ -58,8 +58,7 @@ fn Entry.report(self) -> Report {
 }
 
 fn show(_: Anyone, request: Request, id: Int) -> Report {
-  link = error.found(database.read(request, state => state.links.get(id)))
-  Entry(request, id, link).report()
+  Entry(request, rows.find(request, id)).report()
 }
 
 data Filter is http.Query { flagged: Bool?, fades_at: Factor? }
@@ -67,9 +66,9 @@ data Filter is http.Query { flagged: Bool?, fades_at: Factor? }
 // Obstructed links come first, and then those that need the highest factor. Ties are in id order.
 fn worst_first(request: Request, filter: Filter) -> List<Entry> {
   var entries = List<Entry>()
-  for (id, link) in database.read(request, state => state.links.all().to_list()) {
-    if filter.flagged is some(flagged) and link.is_flagged != flagged { continue }
-    entry = Entry(request, id, link)
+  for row in rows.all(request) {
+    if filter.flagged is some(flagged) and row.link.is_flagged != flagged { continue }
+    entry = Entry(request, row)
     if filter.fades_at is some(k) and not entry.critical.fades_at(k) { continue }
     entries.push(entry)
   }
