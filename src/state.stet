@@ -49,5 +49,34 @@ pub State is saved_state.Stored {
 
     // A link never has two different profiles under one revision.
     proved require kept_revisions
+
+    // No change makes an answer wrong for the id and revision that it's kept under.
+    if not tx.skips_proof {
+      proved require every id: Int, revision: Int, profile: Profile {
+        if before.reserves(id, revision, profile) { after.reserves(id, revision, profile) }
+      }
+
+      proved require if before.is_valid() { after.is_valid() }
+    }
   }
 }
+
+// Whether this id and revision are set aside for this profile. Either the link has that profile at
+// that revision, or it has moved past the revision, or it's gone and its id is used up.
+spec fn State.reserves(self, id: Int, revision: Int, profile: Profile) -> Bool {
+  id <= @last_id
+    and if @links.row(id) is some(link) {
+      link.revision > revision or (link.revision == revision and link.profile == profile)
+    } else {
+      true
+    }
+}
+
+// Every link's id and revision are set aside for its profile, from the moment that it's saved.
+spec fn State.is_valid(self) -> Bool {
+  every id: Int {
+    if @links.row(id) is some(link) { @reserves(id, link.revision, link.profile) }
+  }
+}
+
+pub proof fn new_state_is_valid() { claim State {}.is_valid() }
