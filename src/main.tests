@@ -4,7 +4,7 @@ import json
 import tasks
 import server/access_test { Customer }
 import server/request_search
-import server/scenarios { Reply, anonymous, kill, start }
+import server/scenarios { Reply, anonymous, becomes_true, kill, power_loss, set_disk_fault, start }
 import ./profile { GroundHeight }
 import ./samples
 
@@ -428,6 +428,115 @@ test "a name can't run as a formula, turn into a date or break its row" {
   with_server(() => {
     for name in ["Site 4", "=1+1", "3-12", "east, \"new\"\nmast"] { _ = add_link(name, 50) }
     expect downloaded("").map(row => row[1]) == ["Site 4", "'=1+1", "'3-12", "east, \"new\"\nmast"]
+  })
+}
+
+// The id, revision and factor of each link in a list or a spreadsheet, in order, as "1@2=0.86".
+fn answers_in(reply: Reply) -> Text {
+  answers = if reply.header("content-type").starts_with("text/csv") {
+    csv.rows(reply.body, ',')[1..].map(row => "{row[0]}@{row[2]}={row[7]}")
+  } else {
+    List.filled_by(reply.int_at("links.size"), i => {
+      (id, revision) = (reply.int_at("links.{i}.id"), reply.int_at("links.{i}.revision"))
+      "{id}@{revision}=" + reply.json_at("links.{i}.critical_k")
+    })
+  }
+
+  answers.join(" ")
+}
+
+fn answers_at(path: Str) -> Text { answers_in(anonymous().get(path)) }
+
+const register_paths: List<Text> = ["/links", "/links.csv"]
+
+test "a list or a spreadsheet that races edits shows the register at one moment" {
+  path = each(register_paths)
+  with_server(() => {
+    _ = add_link("ridge", 50)
+    _ = add_link("crest", 60)
+    if each(false, true) { _ = answers_at(path) }  // with and without answers already kept
+
+    moments: List<Text> = [
+      "2@1=1.19 1@1=0.86", "1@2=1.34 2@1=1.19", "1@2=1.34 2@2=0.48", "2@2=0.48",
+    ]
+    seen = simulate(only: [], () => tasks.map_index(3, i => {
+      if i > 0 { return List.filled_by(4, _ => answers_at(path)) }
+      expect resurvey(1, 63).status() == 200 and answers_at(path) == moments[1]
+      expect resurvey(2, 20).status() == 200 and answers_at(path) == moments[2]
+      expect anonymous().delete("/links/1").status() == 204
+      [answers_at(path)]
+    }))
+
+    // No reader goes back in time.
+    expect seen[0] == [moments[3]]
+    for answers in seen {
+      expect answers.all(answer => moments.has(answer))
+      expect answers.filter_map(answer => moments.find(answer)).is_sorted()
+    }
+
+    expect register_paths.all(other => answers_at(other) == moments[3])
+  })
+}
+
+test "whatever fails during an edit, a list or a spreadsheet is for the profiles that are stored" {
+  path = each(register_paths)
+  with_server(() => {
+    _ = add_link("ridge", 50)
+    _ = add_link("crest", 60)
+    (unedited, edited) = ("2@1=1.19 1@1=0.86", "1@2=1.34 2@1=1.19")
+    expect answers_at(path) == unedited
+
+    replies = simulate(() => tasks.map_index(2, i => {
+      if i == 0 { [resurvey(1, 63)] } else { List.filled_by(2, _ => anonymous().get(path)) }
+    }))
+
+    stored = if has_profile(1, revision: 2, hill: 63) { edited } else { unedited }
+    if replies[0][0].end is :status(200) { expect stored == edited }
+    for reply in replies[1] {
+      if reply.end is :status(200) {
+        expect answers_in(reply) == unedited or answers_in(reply) == stored
+      }
+    }
+
+    expect register_paths.all(other => answers_at(other) == stored)
+    revision = resurvey(1, 20).int_at("revision")
+    expect register_paths.all(other => answers_at(other) == "2@1=1.19 1@{revision}=0.48")
+  })
+}
+
+// The edit that's refused and the one that's saved both make revision 2.
+test "an edit that can't be saved leaves no answer for the next one to inherit" {
+  with_server(() => {
+    _ = add_link("ridge", 50)
+    set_disk_fault(:full)
+    expect resurvey(1, 63).status() == 507
+    expect register_paths.all(path => answers_at(path) == "1@1=0.86")
+
+    set_disk_fault(:ok)
+    expect becomes_true(1m, () => resurvey(1, 20).status() == 200)
+    expect register_paths.all(path => answers_at(path) == "1@2=0.48")
+    expect answer_in(report(1)) == (2, "0.48")
+  })
+}
+
+test "whatever fails, an acknowledged flag or removal outlasts a power failure" {
+  with_server(() => {
+    _ = add_link("ridge", 50)
+    _ = add_link("crest", 60)
+    _ = answers_at("/links")
+    (flagged, removed) = simulate(() => {
+      (anonymous().patch("/links/1", `{"flagged":true}`), anonymous().delete("/links/2"))
+    })
+
+    // A removed link's id is never given again, so neither is its answer.
+    expect add_link("valley", 20).int_at("id") == 3
+    power_loss()
+    start([])
+    if flagged.end is :status(200) { expect listed_ids("?flagged=true") == [1] }
+    is_gone = report(2).status() == 404
+    if removed.end is :status(204) { expect is_gone }
+    expect answers_at("/links")
+      == if is_gone { "1@1=0.86 3@1=0.48" } else { "2@1=1.19 1@1=0.86 3@1=0.48" }
   })
 }
 
