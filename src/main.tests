@@ -540,6 +540,128 @@ test "whatever fails, an acknowledged flag or removal outlasts a power failure" 
   })
 }
 
+// Profiles whose answers were worked out apart from this program, from the worst to the best. The
+// columns are the factor and the obstacle, as they're shown.
+table Survey | factor: Str | distance: Str | ground: Str {
+  blocked    | ""          | "20000.00"    | "120.00"
+  marginal   | "10.00"     | "10000.00"    | "86.03"
+  uphill     | "1.13"      | "10000.00"    | "50.00"
+  downhill   | "0.77"      | "30000.00"    | "40.00"
+}
+
+fn Survey.profile_json(self) -> Text {
+  json.encode(match self {
+    :blocked => samples.with_hill(120)
+    :marginal => samples.with_points([(10_000, 86.03)])
+    :uphill => samples.uphill()
+    :downhill => samples.downhill()
+  })
+}
+
+data ModelLink {
+  id: Int,
+  survey: Survey,
+  name: Text = "ridge",
+  revision: Int = 1,
+  is_flagged: Bool = false,
+}
+
+fn ModelLink.status(self) -> Str {
+  if @survey is :blocked { "obstructed" } else { "clears" }
+}
+
+fn ModelLink.report(self) -> Text {
+  factor = if @survey is :blocked { "null" } else { @survey.factor }
+  "\{\"id\":{@id},\"name\":\"{@name}\",\"revision\":{@revision},\"flagged\":{@is_flagged},"
+    + "\"status\":\"{@status()}\",\"critical_k\":{factor},"
+    + "\"obstacle\":\{\"distance_m\":{@survey.distance},\"ground_m\":{@survey.ground}}}"
+}
+
+fn ModelLink.row(self) -> Text {
+  "{@id},{@name},{@revision},{@is_flagged},40000.00,6000.000,{@status()},{@survey.factor},"
+    + "{@survey.distance},{@survey.ground}"
+}
+
+// Expects the list and the spreadsheet to have just the links that `is_wanted`, worst first.
+fn expect_listed(query: Str, model: [ModelLink], is_wanted: fn(ModelLink) -> Bool) {
+  wanted =
+    Survey.all.flat_map(survey => model.filter(link => link.survey == survey and is_wanted(link)))
+  reports = wanted.map(link => link.report()).join(",")
+  expect anonymous().get("/links{query}").json_at("links") == "[{reports}]"
+  expect downloaded(query).map(row => row.join(",")) == wanted.map(link => link.row())
+}
+
+type SmallId = Int where 1 <= it <= 4  // so that actions often name the same link
+
+type Action =
+  | add(Survey)
+  | resurvey(SmallId, Survey)
+  | flag(SmallId, Bool)
+  | rename(SmallId)
+  | remove(SmallId)
+  | lose_power
+
+type Actions = List<Action> where it.size <= 10
+
+// Every answer is read after each action, so there's always a kept one that could go stale.
+test "the server agrees with a plain list of links" (
+  first: Survey,
+  second: Survey,
+  actions: Actions,
+) {
+  with_server(() => {
+    var model = List<ModelLink>(), last_id = 0
+    start_up: List<Action> = [:add(first), :add(second)]
+    for action in start_up + actions {
+      match action {
+        :add(survey) => {
+          last_id += 1
+          expect add_profile(survey.profile_json()).int_at("id") == last_id
+          model.push(ModelLink { id: last_id, survey })
+        }
+        :resurvey(id, survey) => edit_model(
+          edit model,
+          id,
+          put_profile(id, survey.profile_json()),
+          link => {
+            link.survey = survey
+            link.revision += 1
+          },
+        )
+        :flag(id, is_flagged) => {
+          reply = anonymous().patch("/links/{id}", "\{\"flagged\":{is_flagged}}")
+          edit_model(edit model, id, reply, link => link.is_flagged = is_flagged)
+        }
+        :rename(id) => edit_model(edit model, id, rename(id, "crest"), link => link.name = "crest")
+        :remove(id) => {
+          status = if model.any(link => link.id == id) { 204 } else { 404 }
+          expect anonymous().delete("/links/{id}").status() == status and report(id).status() == 404
+          model.retain(link => link.id != id)
+        }
+        :lose_power => {
+          power_loss()
+          start([])
+        }
+      }
+
+      for link in model { expect report(link.id).body == link.report() }
+      expect_listed("", model, _ => true)
+      expect_listed("?flagged=true", model, link => link.is_flagged)
+      expect_listed("?flagged=false&fades_at=1.13", model, link => {
+        not link.is_flagged and link.survey is :blocked | :marginal
+      })
+    }
+  })
+}
+
+// Makes an edit in the model, and expects the server's `reply` to agree on whether the link exists.
+fn edit_model(edit model: List<ModelLink>, id: Int, reply: Reply, change: fn(edit ModelLink)) {
+  expect reply.status() == if model.any(link => link.id == id) { 200 } else { 404 }
+  for edit link in model {
+    if link.id == id { change(edit link) }
+  }
+}
+
 fn set_up_planner(name: Str) -> Customer {
   _ = resurvey(add_link(name, 50).int_at("id"), 63)
   Customer { people: [anonymous()] }
