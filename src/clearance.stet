@@ -60,6 +60,15 @@ fn is_clear(profile: Profile, point: Point, k: Trial) -> Bool {
 // the range.
 pub data Critical is Json { factor: Factor?, obstacle: Point }
 
+// A factor is within the range. At it every point is clear, and one hundredth lower one isn't.
+// Of several that aren't, the obstacle is the nearest to tower A.
+pub spec fn Critical.is_right_for(self, profile: Profile) -> Bool {
+  k = @factor else return is_first_to_fail(profile, @obstacle, 1_000)
+  1 <= k.units <= 1_000
+    and link_clears(profile, k.units)
+    and is_first_to_fail(profile, @obstacle, k.units - 1)
+}
+
 // Whether the link loses its clearance in air whose factor is `k`.
 pub fn Critical.fades_at(self, k: Factor) -> Bool {
   if @factor is some(needed) { k < needed } else { true }
@@ -70,16 +79,7 @@ pub fn Critical.fades_at(self, k: Factor) -> Bool {
 pub fn critical(profile: Profile) -> Critical {
   claim never panics except ["deep recursion"]
   claim terminates
-
-  // A factor is within the range. At it every point is clear, and one hundredth lower one isn't.
-  // Of several that aren't, the obstacle is the nearest to tower A.
-  claim if result.factor is some(k) {
-    1 <= k.units <= 1_000
-      and link_clears(profile, k.units)
-      and is_first_to_fail(profile, result.obstacle, k.units - 1)
-  }
-
-  claim if result.factor is none { is_first_to_fail(profile, result.obstacle, 1_000) }
+  claim result.is_right_for(profile)
 
   proof clear_so_far(profile, 0, -1)
   var k: Trial = 0, obstacle = profile.points[0]

@@ -28,7 +28,7 @@ pub fn critical_of(request: Request, row: Row) -> Critical {
 
   cached.any_answer("critical_k", lifetime, (row.id, row.link.revision), () => {
     // What's kept is the answer for this revision's profile.
-    claim if succeeds { result == clearance.critical(row.link.profile) }
+    claim if succeeds { result.is_right_for(row.link.profile) }
 
     request.compute(() => clearance.critical(row.link.profile))
   })

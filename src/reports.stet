@@ -8,7 +8,7 @@ import ./clearance { Critical, Factor }
 import ./factors
 import ./profile { Point }
 import ./rows { Row }
-import ./state { Link }
+import ./textbook { is_first_to_fail, link_clears }
 
 pub fn add_routes(edit router: http.Router<()>) {
   router.read("GET /links/:id/critical-k", show)
@@ -21,10 +21,10 @@ pub fn add_routes(edit router: http.Router<()>) {
 }
 
 // A link, with the answer for the revision that it's at.
-data Entry { id: Int, link: Link, critical: Critical }
+data Entry { row: Row, critical: Critical }
 
 fn Entry.new(request: Request, row: Row) -> Entry {
-  Entry { id: row.id, link: row.link, critical: factors.critical_of(request, row) }
+  Entry { row, critical: factors.critical_of(request, row) }
 }
 
 type Status = clears | obstructed
@@ -46,18 +46,45 @@ data Report {
 Report is Json { writes_null = true }
 
 fn Entry.report(self) -> Report {
+  claim if @critical.is_right_for(@row.link.profile) { result.is_true_of(@row) }
+
   Report {
-    id: @id,
-    name: @link.name,
-    revision: @link.revision,
-    flagged: @link.is_flagged,
+    id: @row.id,
+    name: @row.link.name,
+    revision: @row.link.revision,
+    flagged: @row.link.is_flagged,
     status: @status(),
     critical_k: @critical.factor,
     obstacle: @critical.obstacle,
   }
 }
 
+// Whether every field is true of the stored link, by the textbook's rule.
+spec fn Report.is_true_of(self, row: Row) -> Bool {
+  link = row.link
+  (@id, @name, @revision, @flagged) == (row.id, link.name, link.revision, link.is_flagged)
+    and match (@status, @critical_k) {
+      (:clears, some(k)) => 1 <= k.units <= 1_000
+        and link_clears(link.profile, k.units)
+        and is_first_to_fail(link.profile, @obstacle, k.units - 1)
+      (:obstructed, none) => is_first_to_fail(link.profile, @obstacle, 1_000)
+      else => false
+    }
+}
+
+// The claims on replies suppose this. It holds if the cache gives back what was kept under a key
+// (see factors.stet), which the library doesn't claim, so that's only tested.
+spec fn cache_is_right() -> Bool {
+  every factors.critical_of(_, row) returned critical { critical.is_right_for(row.link.profile) }
+}
+
 fn show(_: Anyone, request: Request, id: Int) -> Report {
+  claim if succeeds and cache_is_right() {
+    any rows.find(_, _) returned row { row.id == id and result.is_true_of(row) }
+  }
+
+  claim if fails { rows.find failed _ or factors.critical_of failed _ }
+
   Entry(request, rows.find(request, id)).report()
 }
 
@@ -92,12 +119,12 @@ const headings: List<Text> = [
 
 fn Entry.cells(self) -> List<Text> {
   [
-    "{@id}",
-    @link.name,
-    "{@link.revision}",
-    "{@link.is_flagged}",
-    "{@link.profile.length_m}",
-    "{@link.profile.frequency_mhz}",
+    "{@row.id}",
+    @row.link.name,
+    "{@row.link.revision}",
+    "{@row.link.is_flagged}",
+    "{@row.link.profile.length_m}",
+    "{@row.link.profile.frequency_mhz}",
     @status().name,
     if @critical.factor is some(k) { "{k}" } else { "" },
     "{@critical.obstacle.distance_m}",
