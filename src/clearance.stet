@@ -106,10 +106,10 @@ pub fn critical(profile: Profile) -> Critical {
 
 // A link is said to fade at just those factors where some point loses its clearance. So no lower
 // factor clears it, every higher one does, and none in the range clears an obstructed link.
-pub proof fn fades_just_when_blocked(profile: Profile, k: Factor) {
-  claim critical(profile).fades_at(k) == not link_clears(profile, k.units)
+pub proof fn fades_just_when_blocked(profile: Profile, found: Critical, k: Factor) {
+  require found.is_right_for(profile)
+  claim found.fades_at(k) == not link_clears(profile, k.units)
 
-  found = critical(profile)
   if found.factor is some(needed) {
     if k < needed {
       stays_clear(profile, found.obstacle, k.units, needed.units - 1)

@@ -1,4 +1,6 @@
 // The routes that report critical factors: for one link, as a list, and as a spreadsheet.
+part proofs/reports
+
 import csv
 import json { Json }
 import server/http { Anyone, Request, Response }
@@ -8,6 +10,7 @@ import ./clearance { Critical, Factor }
 import ./factors
 import ./profile { Point }
 import ./rows { Row }
+import ./state { Link }
 import ./textbook { is_first_to_fail, link_clears }
 
 pub fn add_routes(edit router: http.Router<()>) {
@@ -90,24 +93,101 @@ fn show(_: Anyone, request: Request, id: Int) -> Report {
 
 data Filter is http.Query { flagged: Bool?, fades_at: Factor? }
 
+spec fn Filter.asks_for(self, link: Link) -> Bool {
+  (@flagged is none or @flagged == link.is_flagged)
+    and if @fades_at is some(k) { not link_clears(link.profile, k.units) } else { true }
+}
+
 // Obstructed links come first, and then those that need the highest factor. Ties are in id order.
+spec fn Report.comes_before(self, other: Report) -> Bool {
+  match (@critical_k, other.critical_k) {
+    (none, some(_)) => true
+    (some(_), none) => false
+    (none, none) => @id < other.id
+    (some(k), some(other_k)) => k > other_k or (k == other_k and @id < other.id)
+  }
+}
+
+spec fn is_worst_first(reports: [Report]) -> Bool {
+  every later in 0..reports.size {
+    every i in 0..later { reports[i].comes_before(reports[later]) }
+  }
+}
+
+// Whether there's a true report for each link that the filter asks for, and no other, worst first.
+spec fn is_list_of(reports: [Report], stored: [Row], filter: Filter) -> Bool {
+  every report in reports {
+    any row in stored { filter.asks_for(row.link) and report.is_true_of(row) }
+  }
+    and every row in stored {
+      if filter.asks_for(row.link) {
+        any report in reports { report.is_true_of(row) }
+      }
+    }
+    and is_worst_first(reports)
+}
+
 fn worst_first(request: Request, filter: Filter) -> List<Entry> {
+  claim if succeeds and cache_is_right() {
+    any rows.all(_) returned stored { is_list_of(reports_of(result), stored, filter) }
+  }
+
+  stored = rows.all(request)
+  var entries = matching(request, stored, filter)
+  spec unsorted = entries
+  sort_worst_first(edit entries)
+  proof if cache_is_right() {
+    sorted_matches_are_the_list(entries, unsorted, stored, filter)
+  }
+
+  entries
+}
+
+// A link's factor is only worked out if its flag matches.
+fn matching(request: Request, stored: [Row], filter: Filter) -> List<Entry> {
+  claim if succeeds and cache_is_right() { are_entries_for(result, stored, filter) }
+
   var entries = List<Entry>()
-  for row in rows.all(request) {
+  for at, row in stored {
+    invariant if cache_is_right() { are_entries_for(entries, stored[..at], filter) }
+
     if filter.flagged is some(flagged) and row.link.is_flagged != flagged { continue }
     entry = Entry(request, row)
-    if filter.fades_at is some(k) and not entry.critical.fades_at(k) { continue }
+    if filter.fades_at is some(k) {
+      proof if cache_is_right() {
+        clearance.fades_just_when_blocked(row.link.profile, entry.critical, k)
+      }
+
+      if not entry.critical.fades_at(k) { continue }
+    }
+
     entries.push(entry)
   }
 
-  entries.sort_by(entry => if entry.critical.factor is some(k) { (1, -k.units) } else { (0, 0) })
   entries
+}
+
+// The sort is stable, so ties stay in id order.
+fn sort_worst_first(edit entries: List<Entry>) {
+  claim is_permutation(entries, old entries)
+  claim if rows.are_in_id_order((old entries).map(entry => entry.row)) {
+    is_worst_first(reports_of(entries))
+  }
+
+  entries.sort_by(entry => if entry.critical.factor is some(k) { (1, -k.units) } else { (0, 0) })
 }
 
 data Range is Json { lowest: Factor, highest: Factor }
 data Register is Json { range: Range, links: List<Report> }
 
 fn list(_: Anyone, request: Request, filter: Filter) -> Register {
+  claim if succeeds and cache_is_right() {
+    any rows.all(_) returned stored { is_list_of(result.links, stored, filter) }
+  }
+
+  claim if succeeds { result.range.lowest == 0.01 and result.range.highest == 10 }
+  claim if fails { rows.all failed _ or factors.critical_of failed _ }
+
   range = Range { lowest: clearance.lowest_factor, highest: clearance.highest_factor }
   Register { range, links: worst_first(request, filter).map(entry => entry.report()) }
 }

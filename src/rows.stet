@@ -23,17 +23,25 @@ fn row_in(state: State, id: Int) -> Row? {
   Row { id, link: try state.links.get(id) }
 }
 
+pub spec fn are_in_id_order(rows: [Row]) -> Bool {
+  every later in 0..rows.size {
+    every i in 0..later { rows[i].id < rows[later].id }
+  }
+}
+
 pub fn all(request: Request) -> List<Row> {
   claim if succeeds {
     any rows_in(_) returned found { found == result }
   }
+
+  claim if succeeds { are_in_id_order(result) }
 
   database.read(request, state => rows_in(state))
 }
 
 fn rows_in(state: State) -> List<Row> {
   claim result.map(row => (row.id, row.link)) == state.links.entries()
-  claim every i in 1..result.size { result[i - 1].id < result[i].id }
+  claim are_in_id_order(result)
 
   state.links.all().to_list().map(((id, link)) => Row { id, link })
 }
