@@ -31,6 +31,15 @@ data NewLink is Json { name: Name, profile: Profile }
 
 fn add(_: Anyone<NoLimit>, request: Request, new: NewLink) -> Response {
   database.write(request, rules.no_caller(), (state, _) => {
+    // The profile that was sent is saved under a new id, and no other link changes.
+    claim state.links.differs_only_at(old state.links, state.last_id)
+    claim if succeeds {
+      (old state).links.row(state.last_id) is none
+        and state.links.row(state.last_id) is some(added)
+        and added.name == new.name
+        and added.profile == new.profile
+    }
+
     state.last_id += 1
     link = Link { name: new.name, profile: Frozen.of(new.profile) }
     state.links.insert(state.last_id, link)
@@ -53,6 +62,18 @@ fn show(_: Anyone, request: Request, id: Int) -> Details {
 
 fn replace_profile(_: Anyone<NoLimit>, request: Request, id: Int, surveyed: Profile) -> Response {
   database.write(request, rules.no_caller(), (state, _) => {
+    // The link gets the profile that was sent and the next revision, and nothing else changes.
+    claim state.links.differs_only_at(old state.links, id)
+    claim if (old state).links.row(id) is some(was) {
+      succeeds
+        and state.links.row(id) is some(now)
+        and now.profile == surveyed
+        and now.revision == was.revision + 1
+        and (now.name, now.is_flagged) == (was.name, was.is_flagged)
+    } else {
+      fails
+    }
+
     var link = error.found(state.links.get(id))
     link.profile = Frozen.of(surveyed)
     link.revision += 1
@@ -66,6 +87,9 @@ data Labels is Json { name: Name, flagged: Bool }
 // The factor doesn't depend on these, so the revision and its answer stay.
 fn relabel(_: Anyone<NoLimit>, request: Request, id: Int, patch: http.Patch<Labels>) -> Response {
   database.write(request, rules.no_caller(), (state, _) => {
+    claim state.links.differs_only_at(old state.links, id)
+    claim state.links.row(id)?.revision == (old state).links.row(id)?.revision
+
     var link = error.found(state.links.get(id))
     labels = patch.applied_to(Labels { name: link.name, flagged: link.is_flagged })
     link.name = labels.name
@@ -77,6 +101,8 @@ fn relabel(_: Anyone<NoLimit>, request: Request, id: Int, patch: http.Patch<Labe
 
 fn remove(_: Anyone<NoLimit>, request: Request, id: Int) -> Response {
   database.write(request, rules.no_caller(), (state, _) => {
+    claim state.links.differs_only_at(old state.links, id) and state.links.row(id) is none
+
     if not state.links.has(id) { fail error.not_found() }
     state.links.remove(id)
     http.empty(204)
