@@ -91,6 +91,8 @@ pub fn critical(profile: Profile) -> Critical {
       decreases highest_factor.units - k.units
 
       obstacle = point
+
+      // Every nearer point is clear at this factor, so this one is the first to fail.
       proof clear_so_far(profile, at, k.units)
       if k == highest_factor { return Critical { factor: none, obstacle } }
       prove every i in 0..at { keeps_clearance(profile, profile.points[i], k.units + 1) } by {

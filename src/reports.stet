@@ -149,6 +149,7 @@ fn matching(request: Request, stored: [Row], filter: Filter) -> List<Entry> {
 
   var entries = List<Entry>()
   for at, row in stored {
+    // The entries are just the links so far that the filter asks for.
     invariant if cache_is_right() { are_entries_for(entries, stored[..at], filter) }
 
     if filter.flagged is some(flagged) and row.link.is_flagged != flagged { continue }

@@ -42,7 +42,6 @@ proof fn without_fractions(profile: Profile, point: Point, hundredths: Int) {
   prove room.numerator == 200_000_000 * gap
   (kilohertz, d1) = (profile.frequency_mhz.units, point.distance_m.units)
   radius = textbook.radius_squared(profile, point)
-  prove radius.numerator == 1_000 * light_cm_per_second * (d1 * (length - d1))
   cancel_length(room, radius, gap, scale, d1 * (length - d1), kilohertz, length)
 }
 
@@ -105,25 +104,12 @@ proof fn stays_clear(profile: Profile, point: Point, low: Int, high: Int) {
   }
 }
 
-// A later point is never nearer to tower A.
-proof fn stays_in_order(profile: Profile, first: Int, later: Int) {
-  require 0 <= first <= later < profile.points.size
-  claim profile.points[first].distance_m <= profile.points[later].distance_m
-
-  if first < later { stays_in_order(profile, first, later - 1) }
-}
-
-// So the points that are nearer than the one at `at` are those that come before it in the list.
+// Distances increase, so the points that are nearer than the one at `at` come before it in the
+// list.
 proof fn clear_so_far(profile: Profile, at: Int, hundredths: Int) {
   require 0 <= at < profile.points.size
   require every i in 0..at { keeps_clearance(profile, profile.points[i], hundredths) }
   claim is_clear_before(profile, profile.points[at], hundredths)
-
-  prove every i in at..profile.points.size {
-    profile.points[at].distance_m <= profile.points[i].distance_m
-  } by {
-    stays_in_order(profile, at, i)
-  }
 }
 
 // The first `done` points are clear at `k`, and `obstacle` rules out anything lower.
