@@ -15,15 +15,16 @@
 4. A link is called obstructed only if no factor in the range clears it.
 5. After a profile is edited, nobody is given an answer that was worked out from an earlier revision, or from another link.
 6. A change that was acknowledged is never lost, and one that was refused changes nothing.
+7. Of several points that could be named as the obstacle, the one nearest to tower A is.
 
 ## Other rules
 - A profile has 1 to 10,000 points, and a request that carries one may be 2 MB.
 - A link is up to 1,000 km long, its ground is within 10,000 m of sea level, its antennas are 0 to 10,000 m high, and its frequency is 1 to 1,000,000 MHz.
 - A number with too many decimal places is refused, and never rounded.
-- A name has 1 to 200 characters, and two links may share one.
+- A name has 1 to 200 characters, counted as Unicode code points, and two links may share one.
 - The register holds 10,000 links, and one more gets 409.
-- Of several points that could be named as the obstacle, the one nearest to tower A is.
 - In a list, obstructed links come first, then higher factors, and ties are in order of id.
 - Every `PUT` of a profile makes a new revision, even if nothing differs. Of two edits, the later one wins, and earlier revisions aren't kept.
+- A write that repeats an `Idempotency-Key` header gets the first reply again, and makes no new link or revision.
 - Renaming or flagging a link keeps its revision and its answer. A new profile keeps its flag.
 - In the spreadsheet, an obstructed link's factor is blank, and a name that could be taken for a formula, a number or a date has a ' before it.

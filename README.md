@@ -20,7 +20,7 @@ Add a link, and ask for its factor:
       "points": [{"distance_m": 5000, "ground_m": 10}, {"distance_m": 20000, "ground_m": 50}]}}'
     curl 127.0.0.1:8080/links/1/critical-k
 
-The answer names the obstacle, which is a point that fails one hundredth lower, or at 10.00 if the link is obstructed:
+The answer names the obstacle, which is the point nearest to tower A that fails one hundredth lower, or at 10.00 if the link is obstructed:
 
     {"id":1,"name":"Ridge","revision":1,"flagged":false,"status":"clears","critical_k":0.86,"obstacle":{"distance_m":20000.00,"ground_m":50.00}}
 
@@ -52,19 +52,39 @@ A point that is d1 and d2 from the towers, on a link of length D, is clear at a 
 where the beam is the straight line between the antennas. At k = 0 no point is clear. Only the sampled points are judged, and not the ground between them.
 
 ## What's proved, and what isn't
-**Proved,** for every profile, against that rule in exact fractions (src/textbook.stet):
-- A factor that's worked out is within the range. Every point is clear at it, and the obstacle fails one hundredth lower.
+### Proved
+**The factor,** for every profile, against that rule in exact fractions (src/textbook.stet, src/clearance.stet):
+- A factor that's worked out is within the range. Every point is clear at it, and the obstacle fails one hundredth lower. An obstructed link's obstacle fails at 10.00.
+- Of the points that fail there, the obstacle is the nearest to tower A.
 - Within the range, a link fades at every factor below its own and at no other. An obstructed link fades at all of them.
 - A link never gets a factor if a point's ground reaches the line between its antennas.
 - Working out a factor always ends, and never overflows.
 
-It's also proved that no route can change a profile without raising its revision, or give a link an id that was used before. Those proofs take the store's word for what it saves.
+**Edits** (src/state.stet, src/links.stet):
+- No route can change a profile without raising its revision, or give a link an id that was used before. So once an id and revision have stood for a profile, they never stand for another, even after a removal.
+- Adding a link or replacing its profile stores the profile that was sent. No write changes another link, and a rename or a flag keeps the revision.
 
-**Checked at run time,** whenever a profile is read or made: its distances strictly increase, and lie between the towers.
+**What goes into the cache** (src/rows.stet, src/factors.stet):
+- An answer is asked for and kept under the id and revision of a link that was read from the store, and what's kept is right for that link's profile. Nothing else puts an answer there.
 
-**Only tested:**
-- No answer from an earlier revision is returned after an edit. Answers are kept by id and revision, so this rests on the proofs about those, but the cache itself is only tested, with races, crashes and disk faults.
-- The replies and the spreadsheet show the factor that was worked out, in the right order and under the right filters.
+**The replies, provided that the cache gives back what was kept under a key** (src/reports.stet):
+- A report has the id, name, revision and flag of the link that was read, and its `status`, `critical_k` and `obstacle` are right for that link's profile.
+- The list has one such report for each link that its filters ask for, and no other. Obstructed links come first, then higher factors, and ties are in order of id.
+- After its headings, the spreadsheet has one row for each link of that list, in the same order.
+
+### Where the proofs stop
+- **At the cache.** Its library makes no claim about what it returns. So "after an edit, no answer from an earlier revision is returned" is proved only if the cache keeps its keys apart and gives an answer back unchanged.
+- **At the store.** They take its word for what it saves and reads, and that a read sees every edit that was acknowledged before it began.
+- **At the handlers.** They begin with a request that has been parsed, and end with a reply's fields, before those are written as JSON or as cells.
+
+### Checked at run time
+- Whenever a profile is read or made: its distances strictly increase and lie between the towers, and it's within the limits in NOTES.md. So is a name's length.
+- At every write: the register has at most 10,000 links.
+
+### Only tested
+- The cache and the store do what the proofs suppose. A report, the list and the spreadsheet are each read during edits, with races, crashes and disk faults.
 - What was acknowledged outlasts a crash, and a refused edit changes nothing.
+- Valid requests are accepted, a rename or a flag sets what was sent, and the JSON and the spreadsheet's cells show the right values. Generated runs of edits and power failures compare those replies with a plain list of links.
+- The limits in NOTES.md, at their edges. The scripts in test/ send the built server the largest profiles and bodies, and fill its register.
 
 Answers are kept in memory, so the first list after a restart works them all out again. For the largest register, 10,000 links of 10,000 points, that took 12 s, later lists took 0.05 s, and the server used 2 GB.
