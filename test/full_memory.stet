@@ -1,5 +1,7 @@
 // Fills the built server's memory with links, and expects it to go on reporting them.
+import csv
 import exec
+import io
 import json { Json }
 import settings
 import web
@@ -31,13 +33,46 @@ fn fill(api: web.Client, point_count: Int) -> Int {
   }
 }
 
+fn listed_ids(api: web.Client) -> List<Int> {
+  api.get_json<Register>("/links").links.map(link => link.id)
+}
+
+fn downloaded_ids(api: web.Client) -> List<Int> {
+  sheet = api.get("/links.csv").body.utf8() else panic("the spreadsheet isn't text")
+  csv.rows(sheet, ',')[1..].map(row => row[0].to_int() else panic("a row has no id"))
+}
+
+// The routes that may have to work out every link's factor.
+type Listing = list | spreadsheet
+
+// The links' factors are all the same, so they're in order of id.
+fn expect_every_link(api: web.Client, listing: Listing, link_count: Int) {
+  ids = match listing {
+    :list => listed_ids(api)
+    :spreadsheet => downloaded_ids(api)
+  }
+
+  if ids != List.filled_by(link_count, i => i + 1) { panic("a link isn't reported") }
+}
+
+// Each run has a new register, so no answer has been worked out when it's first read.
+fn check_full_register(api: web.Client, listing: Listing, point_count: Int) {
+  variables: List<exec.EnvVar> = [
+    exec.EnvVar { name: "STET_MEMORY", value: "128M" },
+    exec.EnvVar { name: "DATA", value: "data" },
+  ]
+
+  server = start(variables)
+  link_count = fill(api, point_count)
+  expect_every_link(api, listing, link_count)
+  if exec.stop(server, :term, 10s) is not :exited(0) { panic("the server didn't stop cleanly") }
+  io.remove_tree("data")
+}
+
 fn main() {
   url = settings.url("URL") else panic("URL isn't set")
   api = web.Client { site: web.site(url) }
-  server = start([exec.EnvVar { name: "STET_MEMORY", value: "128M" }])
-
-  link_count = fill(api, 10_000)
-  if api.get_json<Register>("/links").links.size != link_count { panic("the list is incomplete") }
-
-  if exec.stop(server, :term, 10s) is not :exited(0) { panic("the server didn't stop cleanly") }
+  for listing in Listing.all {
+    for point_count in [3_000, 10_000] { check_full_register(api, listing, point_count) }
+  }
 }
