@@ -16,8 +16,9 @@ import ./textbook { is_first_to_fail, link_clears }
 pub fn add_routes(edit router: http.Router<()>) {
   router.read("GET /links/:id/critical-k", show)
 
-  // After a restart, the whole register's factors may have to be worked out.
-  router.with(http.Options { time_limit: 5m, slow: :finish }, group => {
+  // After a restart, the whole register's factors may have to be worked out. A read can't count on
+  // running past its CPU limit, so that's raised too. The factors are worked out off the core.
+  router.with(http.Options { time_limit: 5m, cpu: 60s, slow: :finish }, group => {
     group.read("GET /links", list)
     group.read("GET /links.csv", download)
   })
