@@ -27,7 +27,7 @@ fn fill(api: web.Client, point_count: Int) -> Int {
     match api.send("/links", request).status() {
       some(201) => link_count += 1
       // Which it is depends on whether the request or the store runs short first.
-      some(503) | some(507) if link_count > 400 => return link_count
+      some(503) | some(507) if link_count > 200 => return link_count
       else => panic("a link was refused before memory was full")
     }
   }
@@ -58,7 +58,7 @@ fn expect_every_link(api: web.Client, listing: Listing, link_count: Int) {
 // Each run has a new register, so no answer has been worked out when it's first read.
 fn check_full_register(api: web.Client, listing: Listing, point_count: Int) {
   variables: List<exec.EnvVar> = [
-    exec.EnvVar { name: "STET_MEMORY", value: "128M" },
+    exec.EnvVar { name: "STET_MEMORY", value: "64M" },
     exec.EnvVar { name: "DATA", value: "data" },
   ]
 
