@@ -10,6 +10,13 @@ import ./built { start }
 data Report is Json { id: Int }
 data Register is Json { links: List<Report> }
 
+fn start_in_64_mb() -> exec.Child {
+  start([
+    exec.EnvVar { name: "STET_MEMORY", value: "64M" },
+    exec.EnvVar { name: "DATA", value: "data" },
+  ])
+}
+
 // A 40 km link over the sea, with a point every 2 m.
 fn new_link(point_count: Int) -> Text {
   tower = `{"ground_m":70,"antenna_m":30}`
@@ -57,14 +64,21 @@ fn expect_every_link(api: web.Client, listing: Listing, link_count: Int) {
 
 // Each run has a new register, so no answer has been worked out when it's first read.
 fn check_full_register(api: web.Client, listing: Listing, point_count: Int) {
-  variables: List<exec.EnvVar> = [
-    exec.EnvVar { name: "STET_MEMORY", value: "64M" },
-    exec.EnvVar { name: "DATA", value: "data" },
-  ]
-
-  server = start(variables)
+  server = start_in_64_mb()
   link_count = fill(api, point_count)
   expect_every_link(api, listing, link_count)
+  if exec.stop(server, :term, 10s) is not :exited(0) { panic("the server didn't stop cleanly") }
+  io.remove_tree("data")
+}
+
+// These links' points take less than half of the memory limit.
+fn check_restart(api: web.Client) {
+  var server = start_in_64_mb()
+  body = new_link(4_097)
+  for _ in 0..490 { _ = api.post_json<Report>("/links", body) }
+  _ = exec.stop(server, :kill, 0s)
+  server = start_in_64_mb()
+  expect_every_link(api, :list, 490)
   if exec.stop(server, :term, 10s) is not :exited(0) { panic("the server didn't stop cleanly") }
   io.remove_tree("data")
 }
@@ -72,6 +86,7 @@ fn check_full_register(api: web.Client, listing: Listing, point_count: Int) {
 fn main() {
   url = settings.url("URL") else panic("URL isn't set")
   api = web.Client { site: web.site(url) }
+  check_restart(api)
   for listing in Listing.all {
     for point_count in [3_000, 10_000] { check_full_register(api, listing, point_count) }
   }
