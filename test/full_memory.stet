@@ -1,4 +1,5 @@
-// Fills the built server's memory with links, and expects it to go on reporting them.
+// Fills the built server's memory with links, and expects it to go on reporting them, even after a
+// restart.
 import csv
 import exec
 import io
@@ -49,36 +50,19 @@ fn downloaded_ids(api: web.Client) -> List<Int> {
   csv.rows(sheet, ',')[1..].map(row => row[0].to_int() else panic("a row has no id"))
 }
 
-// The routes that may have to work out every link's factor.
-type Listing = list | spreadsheet
-
-// The links' factors are all the same, so they're in order of id.
-fn expect_every_link(api: web.Client, listing: Listing, link_count: Int) {
-  ids = match listing {
-    :list => listed_ids(api)
-    :spreadsheet => downloaded_ids(api)
-  }
-
-  if ids != List.filled_by(link_count, i => i + 1) { panic("a link isn't reported") }
-}
-
-// Each run has a new register, so no answer has been worked out when it's first read.
-fn check_full_register(api: web.Client, listing: Listing, point_count: Int) {
-  server = start_in_64_mb()
-  link_count = fill(api, point_count)
-  expect_every_link(api, listing, link_count)
-  if exec.stop(server, :term, 10s) is not :exited(0) { panic("the server didn't stop cleanly") }
-  io.remove_tree("data")
-}
-
-// These links' points take less than half of the memory limit.
-fn check_restart(api: web.Client) {
+// The links' factors are all the same, so they're listed in order of id.
+fn check_full_register(api: web.Client, point_count: Int) {
   var server = start_in_64_mb()
-  body = new_link(4_097)
-  for _ in 0..490 { _ = api.post_json<Report>("/links", body) }
+  ids = List.filled_by(fill(api, point_count), i => i + 1)
+  if listed_ids(api) != ids { panic("the list is incomplete") }
+
+  // Whatever was accepted has to fit again. A restart also leaves every factor to be worked out.
   _ = exec.stop(server, :kill, 0s)
   server = start_in_64_mb()
-  expect_every_link(api, :list, 490)
+  if downloaded_ids(api) != ids { panic("the spreadsheet is incomplete") }
+  _ = api.request("/links/1", web.Request { method: "DELETE" })
+  if listed_ids(api) != ids[1..] { panic("the list is wrong after a removal") }
+
   if exec.stop(server, :term, 10s) is not :exited(0) { panic("the server didn't stop cleanly") }
   io.remove_tree("data")
 }
@@ -86,8 +70,7 @@ fn check_restart(api: web.Client) {
 fn main() {
   url = settings.url("URL") else panic("URL isn't set")
   api = web.Client { site: web.site(url) }
-  check_restart(api)
-  for listing in Listing.all {
-    for point_count in [3_000, 10_000] { check_full_register(api, listing, point_count) }
-  }
+
+  // A list that grows by doubling has the most room to spare just past a power of two.
+  for point_count in [3_000, 4_097, 10_000] { check_full_register(api, point_count) }
 }
