@@ -8,6 +8,30 @@ pub type Name = Text where 1 <= it.char_count() <= 200
 // The profile is Frozen so that a request can keep it without copying its points.
 pub data Link { name: Name, revision: Int = 1, is_flagged: Bool = false, profile: Frozen<Profile> }
 
+// A link as the store writes it.
+pub data SavedLink {
+  name: Name,
+  revision: Int = 1,
+  is_flagged: Bool = false,
+  profile: Frozen<Profile>,
+}
+
+// The store's reader leaves a list with up to twice the room that it needs, so a register that fit
+// in memory might not fit after a restart. Each link keeps a copy, which has no room to spare.
+pub Link is StandIn {
+  fn stand_in(self) -> SavedLink {
+    SavedLink { name: @name, revision: @revision, is_flagged: @is_flagged, profile: @profile }
+  }
+
+  fn from_stand_in(take saved: SavedLink) -> Link? {
+    SavedLink { name, revision, is_flagged, profile } = take saved
+    Link { name, revision, is_flagged, profile: Frozen.of(copy profile.value) }
+  }
+}
+
+// Those conversions lose nothing, so this fails if Link gets a field that isn't saved.
+pub proof fn link_reads_back(link: Link) { claim Link.from_stand_in(link.stand_in()) == link }
+
 pub type State {
   pub links: store.Table<Int, Link> = store.Table(),  // by id
   pub last_id: Int = 0,
