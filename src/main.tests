@@ -431,6 +431,13 @@ test "a name can't run as a formula, turn into a date or break its row" {
   })
 }
 
+test "a site code that looks like a month and a day doesn't turn into a date" {
+  with_server(() => {
+    _ = add_link("MAR12", 50)
+    expect downloaded("")[0][1] == "'MAR12"
+  })
+}
+
 // The id, revision and factor of each link in a list or a spreadsheet, in order, as "1@2=0.86".
 fn answers_in(reply: Reply) -> Text {
   answers = if reply.header("content-type").starts_with("text/csv") {
