@@ -7,6 +7,7 @@ import server/request_search
 import server/scenarios { Reply, anonymous, becomes_true, kill, power_loss, set_disk_fault, start }
 import ./profile { GroundHeight }
 import ./samples
+import ./state { Name }
 
 with scenarios
 
@@ -435,6 +436,49 @@ test "a site code that looks like a month and a day doesn't turn into a date" {
   with_server(() => {
     _ = add_link("MAR12", 50)
     expect downloaded("")[0][1] == "'MAR12"
+  })
+}
+
+fn downloaded_names(names: [Text]) -> List<Text> {
+  for name in names { expect add_link(name, 50).status() == 201 }
+  downloaded("").map(row => row[1])
+}
+
+test "a date is marked, however its month is spelled and wherever that comes" {
+  months = "January February March April May June July August September October November December"
+  month = each(months.words().list())
+  spellings: List<Text> = [month, month[..3].upper_ascii(), month.first_bytes(4).lower_ascii()]
+  dates = spellings.flat_map(m => {
+    [
+      "{m}12",
+      "{m} 1",
+      "{m}-27",
+      "1 {m}",
+      "12{m}2027",
+      "3/{m}/27",
+      "{m} 3, 2027",
+      "{m} 3 4:30 PM",
+    ].list()
+  })
+
+  with_server(() => {
+    expect downloaded_names(dates) == dates.map(date => "'{date}")
+  })
+}
+
+test "a time of day is marked, and a name that only has a number in it isn't" {
+  times: List<Text> = ["1 PM", "3:30am", "12 A", "9 p", "2027-03-12T10:00"]
+  ordinary: List<Text> = [
+    "Marsh 12", "May Hill 2", "March", "A1", "PM 3", "LNK-0421", "12", "東京 4",
+  ]
+  with_server(() => {
+    expect downloaded_names(times + ordinary) == times.map(time => "'{time}") + ordinary
+  })
+}
+
+test "any name can be read back from the spreadsheet" (name: Name) {
+  with_server(() => {
+    expect csv.unescape_formula(downloaded_names([name])[0]) == name
   })
 }
 
