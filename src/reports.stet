@@ -8,6 +8,7 @@ import server/sheets
 import server/verbs { Verbs }
 import ./clearance { Critical, Factor }
 import ./factors
+import ./name_cells
 import ./profile { Point }
 import ./rows { Row }
 import ./state { Link }
@@ -216,29 +217,36 @@ fn Entry.cells(self) -> List<Text> {
 
 fn download(_: Anyone, request: Request, filter: Filter) -> Response {
   // After the headings, each row is for the next link of the list that these filters give.
-  claim before csv.Writer.write_row(_, cells) {
-    if csv.Writer.write_row.calls.size == 0 {
+  claim before csv.Writer.write_row_with_nulls(_, cells, _, _) {
+    if csv.Writer.write_row_with_nulls.calls.size == 0 {
       cells == headings
     } else {
       any worst_first(_, asked) returned entries {
-        asked == filter and entries.get(csv.Writer.write_row.calls.size - 1)?.cells() == cells
+        asked == filter
+          and entries.get(csv.Writer.write_row_with_nulls.calls.size - 1)?.cells() == cells
       }
     }
   }
 
   claim if succeeds {
-    any worst_first(_, _) returned entries { csv.Writer.write_row.calls.size == entries.size + 1 }
+    any worst_first(_, _) returned entries {
+      csv.Writer.write_row_with_nulls.calls.size == entries.size + 1
+    }
   }
 
   claim if fails { rows.all failed _ or factors.critical_of failed _ }
 
-  // Names are :words, so that a spreadsheet doesn't turn one such as 3-12 into a date.
-  var sheet = csv.Writer.for_people(',', [:general, :words])
-  sheet.write_row(headings)
+  // There are no nulls, but only this method lets each row choose its name's format.
+  var sheet = csv.Writer.for_people(',')
+  sheet.write_row_with_nulls(headings, [])
   for at, entry in worst_first(request, filter) {
-    invariant csv.Writer.write_row.calls.size == at + 1
+    invariant csv.Writer.write_row_with_nulls.calls.size == at + 1
 
-    sheet.write_row(entry.cells())
+    sheet.write_row_with_nulls(
+      entry.cells(),
+      [],
+      [:general, name_cells.format_for(entry.row.link.name)],
+    )
   }
 
   sheets.download("links.csv", sheet)
