@@ -76,6 +76,7 @@ where the beam is the straight line between the antennas. At k = 0 no point is c
 - **At the cache.** Its library makes no claim about what it returns. So "after an edit, no answer from an earlier revision is returned" is proved only if the cache keeps its keys apart and gives an answer back unchanged.
 - **At the store.** They take its word for what it saves and reads, and that a read sees every edit that was acknowledged before it began.
 - **At the handlers.** They begin with a request that has been parsed, and end with a reply's fields, before those are written as JSON or as cells.
+- **At time and memory.** They say that a reply is right if there is one, and not that the server has the time or the memory to give it.
 
 ### Checked at run time
 - Whenever a profile is read or made: its distances strictly increase and lie between the towers, and it's within the limits in NOTES.md. So is a name's length.
@@ -86,5 +87,9 @@ where the beam is the straight line between the antennas. At k = 0 no point is c
 - What was acknowledged outlasts a crash, and a refused edit changes nothing.
 - Valid requests are accepted, a rename or a flag sets what was sent, and the JSON and the spreadsheet's cells show the right values. Generated runs of edits and power failures compare those replies with a plain list of links.
 - The limits in NOTES.md, at their edges. The scripts in test/ send the built server the largest profiles and bodies, and fill its register.
+- A register that fills the server's memory is loaded again after a restart, and one of large profiles is still listed and downloaded in full.
 
-Answers are kept in memory, so the first list after a restart works them all out again. For the largest register, 10,000 links of 10,000 points, that took 12 s, later lists took 0.05 s, and the server used 2 GB.
+## Time and memory
+Answers are kept in memory, so the first list after a restart works them all out again. For the largest register, 10,000 links of 10,000 points, starting took 7 s, that list took 12 s, later lists took 0.05 s, and the server used 1.8 GB.
+
+The server's memory limit is the machine's, the container's or `STET_MEMORY`. Allow twice what the register uses, which is about 20 bytes for each point. At three quarters of the limit, new links are refused, and a long list may be too.
