@@ -81,6 +81,7 @@ pub fn critical(profile: Profile) -> Critical {
   claim terminates
   claim result.is_right_for(profile)
 
+  // Below the range every point fails, so the obstacle starts as the first.
   proof clear_so_far(profile, 0, -1)
   var k: Trial = 0, obstacle = profile.points[0]
   for at, point in profile.points {
