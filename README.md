@@ -30,6 +30,20 @@ Find the links that fade when k falls to 0.67, flag one, and download the regist
     curl -X PATCH 127.0.0.1:8080/links/1 --json '{"flagged": true}'
     curl 127.0.0.1:8080/links.csv
 
+Send a new survey. `If-Match` names the revision that you read, so if someone else has replaced the profile since, you get 412 and nothing changes:
+
+    curl -X PUT 127.0.0.1:8080/links/1/profile -H 'If-Match: "1"' --json '{
+      "length_m": 40000, "frequency_mhz": 6000,
+      "tower_a": {"ground_m": 70, "antenna_m": 30},
+      "tower_b": {"ground_m": 70, "antenna_m": 30},
+      "points": [{"distance_m": 5000, "ground_m": 10}, {"distance_m": 20000, "ground_m": 60}]}'
+
+That makes revision 2, so sending it again gives:
+
+    {"error":"bad_condition","message":"If-Match doesn't match the link, which is at revision 2"}
+
+`PATCH` and `DELETE` heed `If-Match` too. Without it, the later edit wins.
+
 | Route | What it does |
 |-|-|
 | `POST /links` | Adds a link, from its `name` and `profile` |

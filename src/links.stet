@@ -4,6 +4,7 @@ import json { Json }
 import server/http { Anyone, Created, NoLimit, Reply, Request, Response }
 import server/rules
 import server/verbs { Verbs }
+import ./if_match
 import ./profile { Profile }
 import ./rows
 import ./state { database, Link, Name }
@@ -61,10 +62,12 @@ fn show(_: Anyone, request: Request, id: Int) -> Details {
 }
 
 fn replace_profile(_: Anyone<NoLimit>, request: Request, id: Int, surveyed: Profile) -> Response {
+  condition = if_match.condition_of(request)
   database.write(request, rules.no_caller(), (state, _) => {
-    // The link gets the profile that was sent and the next revision, and nothing else changes.
+    // If the link is at a revision that's allowed, it gets the profile that was sent and the next
+    // revision. Nothing else changes.
     claim state.links.differs_only_at(old state.links, id)
-    claim if (old state).links.row(id) is some(was) {
+    claim if (old state).links.row(id) is some(was) and condition.allows(was.revision) {
       succeeds
         and state.links.row(id) is some(now)
         and now.profile == surveyed
@@ -75,6 +78,7 @@ fn replace_profile(_: Anyone<NoLimit>, request: Request, id: Int, surveyed: Prof
     }
 
     var link = error.found(state.links.get(id))
+    condition.check(link.revision)
     link.profile = Frozen.of(surveyed)
     link.revision += 1
     state.links.put(id, link)
@@ -86,12 +90,14 @@ data Labels is Json { name: Name, flagged: Bool }
 
 // The factor doesn't depend on these, so the revision and its answer stay.
 fn relabel(_: Anyone<NoLimit>, request: Request, id: Int, patch: http.Patch<Labels>) -> Response {
+  condition = if_match.condition_of(request)
   database.write(request, rules.no_caller(), (state, _) => {
     claim state.links.differs_only_at(old state.links, id)
     claim state.links.row(id)?.revision == (old state).links.row(id)?.revision
 
     var link = error.found(state.links.get(id))
     labels = patch.applied_to(Labels { name: link.name, flagged: link.is_flagged })
+    condition.check(link.revision)  // This comes after the body is read, so a bad one gets 400.
     link.name = labels.name
     link.is_flagged = labels.flagged
     state.links.put(id, link)
@@ -100,10 +106,17 @@ fn relabel(_: Anyone<NoLimit>, request: Request, id: Int, patch: http.Patch<Labe
 }
 
 fn remove(_: Anyone<NoLimit>, request: Request, id: Int) -> Response {
+  condition = if_match.condition_of(request)
   database.write(request, rules.no_caller(), (state, _) => {
-    claim state.links.differs_only_at(old state.links, id) and state.links.row(id) is none
+    // The link is removed just if it's at a revision that's allowed.
+    claim state.links.differs_only_at(old state.links, id)
+    claim if (old state).links.row(id) is some(was) and condition.allows(was.revision) {
+      succeeds and state.links.row(id) is none
+    } else {
+      fails
+    }
 
-    if not state.links.has(id) { fail error.not_found() }
+    condition.check(error.found(state.links.get(id)).revision)
     state.links.remove(id)
     http.empty(204)
   })

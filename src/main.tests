@@ -4,7 +4,9 @@ import json
 import tasks
 import server/access_test { Customer }
 import server/request_search
-import server/scenarios { Reply, anonymous, becomes_true, kill, power_loss, set_disk_fault, start }
+import server/scenarios {
+  Reply, TestClient, anonymous, becomes_true, kill, power_loss, set_disk_fault, start,
+}
 import ./profile { GroundHeight }
 import ./samples
 import ./state { Name }
@@ -316,6 +318,139 @@ test "a removed link's answer is gone, and the next link doesn't inherit it" {
     expect report(1).status() == 404
     expect add_link("ridge", 20).int_at("id") == 2
     expect answer_in(report(2)) == (1, "0.48")
+  })
+}
+
+fn if_at(revisions: Str) -> TestClient { anonymous().with_header("if-match", revisions) }
+
+fn resurvey_as(planner: TestClient, id: Int, hill: GroundHeight) -> Reply {
+  planner.put("/links/{id}/profile", json.encode(samples.with_hill(hill)))
+}
+
+fn is_outdated(reply: Reply, present: Int) -> Bool {
+  reply.status() == 412
+    and reply.text_at("error") == "bad_condition"
+    and reply.text_at("message").ends_with("at revision {present}")
+}
+
+// Adds link 1 and edits it, so that it's at revision 2 with a factor of 1.19.
+fn add_edited_link() {
+  _ = add_link("ridge", 50)
+  expect answer_in(report(1)) == (1, "0.86")
+  expect resurvey_as(if_at(`"1"`), 1, 60).int_at("revision") == 2
+  expect answer_in(report(1)) == (2, "1.19")
+}
+
+test "a survey that doesn't name the present revision is refused, and changes nothing" {
+  with_server(() => {
+    add_edited_link()
+    for revisions in [`"1"`, `"3"`, `W/"2"`, "2"] {
+      expect is_outdated(resurvey_as(if_at(revisions), 1, 55), present: 2)
+    }
+
+    expect has_profile(1, revision: 2, hill: 60) and answer_in(report(1)) == (2, "1.19")
+    kill()
+    start([])
+    expect has_profile(1, revision: 2, hill: 60) and answer_in(report(1)) == (2, "1.19")
+
+    expect resurvey_as(if_at("*"), 1, 60).int_at("revision") == 3
+    expect resurvey(1, 50).int_at("revision") == 4
+  })
+}
+
+test "a flag, a rename and a removal heed If-Match, and labels don't outdate a survey" {
+  with_server(() => {
+    add_edited_link()
+    before = report(1).body
+    for labels in [`{"flagged":true}`, `{"name":"crest"}`, `{}`] {
+      expect is_outdated(if_at(`"1"`).patch("/links/1", labels), present: 2)
+    }
+
+    expect is_outdated(if_at(`"1"`).delete("/links/1"), present: 2)
+    expect report(1).body == before
+
+    flagged = if_at(`"1", "2"`).patch("/links/1", `{"flagged":true}`)
+    expect flagged.body == `{"id":1,"name":"ridge","revision":2,"flagged":true}`
+    expect resurvey_as(if_at(`"2"`), 1, 55).int_at("revision") == 3
+    expect if_at(`"3"`).delete("/links/1").status() == 204
+    expect if_at(`"3"`).delete("/links/1").status() == 404
+  })
+}
+
+test "a missing link gets 404 and a bad body 400, whichever revision is named" {
+  with_server(() => {
+    add_edited_link()
+    for revisions in [`"1"`, `"2"`, "*", "2"] {
+      planner = if_at(revisions)
+      expect resurvey_as(planner, 99, 55).status() == 404
+      expect planner.patch("/links/99", `{"flagged":true}`).status() == 404
+      expect planner.delete("/links/99").status() == 404
+
+      unordered = profile_at(["600", "500"])
+      expect is_refused(planner.put("/links/1/profile", unordered), "strictly increase")
+      for labels in [`{"name":""}`, `{"flaged":true}`, `{"flagged"`] {
+        expect planner.patch("/links/1", labels).status() == 400
+      }
+    }
+  })
+}
+
+test "a write that's repeated under its key gets its first reply, though the link has moved on" {
+  with_server(() => {
+    add_edited_link()
+    flagger = if_at(`"2"`).with_header("idempotency-key", "flag")
+    surveyor = if_at(`"2"`).with_header("idempotency-key", "survey")
+    for _ in 0..2 {
+      expect flagger.patch("/links/1", `{"flagged":true}`).int_at("revision") == 2
+      expect resurvey_as(surveyor, 1, 55).int_at("revision") == 3
+    }
+
+    expect answer_in(report(1)) == (3, "1.00")
+
+    // A refusal doesn't use up its key.
+    outdated = if_at(`"2"`).with_header("idempotency-key", "removal")
+    expect is_outdated(outdated.delete("/links/1"), present: 3)
+    remover = if_at(`"3"`).with_header("idempotency-key", "removal")
+    for _ in 0..2 { expect remover.delete("/links/1").status() == 204 }
+  })
+}
+
+test "If-Match may be a long list" {
+  with_server(() => {
+    add_edited_link()
+    long_list = List.filled_by(1_000, i => "\"{1_001 - i}\"").join(", ")
+    expect resurvey_as(if_at(long_list), 1, 55).int_at("revision") == 3
+  })
+}
+
+// Removes link 1, and returns the reply's status. A TestClient can't send a header that's empty,
+// repeated or not UTF-8, so this writes the request itself.
+fn status_of_removal(header_lines: [u8]) -> Text {
+  scenarios.connect_to("raw", 8090)
+  request = concat(["DELETE /links/1 HTTP/1.1\r\nhost: 127.0.0.1\r\n", header_lines, "\r\n\r\n"])
+  reply = scenarios.write_bytes("raw", request, 1s)
+  scenarios.close("raw")
+  reply.body.words().get(1) else panic("there's no reply")
+}
+
+test "an If-Match that's empty or isn't UTF-8 matches nothing, and several lines are one list" {
+  with_server(() => {
+    add_edited_link()
+    expect status_of_removal("if-match:") == "412"
+    expect status_of_removal("if-match: ".bytes + [0xff]) == "412"
+    expect status_of_removal("if-match: \"1\"\r\nif-match: \"2\"\r\nif-match: \"3\"") == "204"
+  })
+}
+
+test "reads and new links ignore If-Match, and edits ignore HTTP's other conditions" {
+  with_server(() => {
+    expect if_at(`"9"`).post("/links", new_link("ridge", 50)).status() == 201
+    for path in ["/links/1", "/links/1/critical-k", "/links", "/links.csv"] {
+      expect if_at(`"9"`).get(path).body == anonymous().get(path).body
+    }
+
+    expect resurvey_as(anonymous().with_header("if-none-match", "*"), 1, 60).status() == 200
+    expect resurvey_as(anonymous().with_header("if-unmodified-since", "x"), 1, 55).status() == 200
   })
 }
 
