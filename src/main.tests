@@ -415,6 +415,65 @@ test "a write that's repeated under its key gets its first reply, though the lin
   })
 }
 
+const twenty_hills: List<GroundHeight> = [
+  10, 11, 12, 13, 14, 15, 16, 17, 18, 19, 20, 21, 22, 23, 24, 25, 26, 27, 28, 29,
+]
+
+test "of twenty surveys sent at once for one revision, just one is accepted" {
+  with_server(() => {
+    add_edited_link()
+    replies =
+      simulate(only: [], () => tasks.map(twenty_hills, hill => resurvey_as(if_at(`"2"`), 1, hill)))
+    accepted = replies.find_where(reply => reply.status() == 200) else panic("none was accepted")
+    expect replies[accepted].int_at("revision") == 3
+    expect replies.count(reply => is_outdated(reply, present: 3)) == 19
+    expect has_profile(1, revision: 3, hill: twenty_hills[accepted])
+  })
+}
+
+test "a flag or a removal that races a survey never reaches the new revision" {
+  with_server(() => {
+    add_edited_link()
+    planner = if_at(`"2"`)
+    replies = simulate(only: [], () => tasks.map_index(3, i => match i {
+      0 => resurvey_as(planner, 1, 55)
+      1 => planner.delete("/links/1")
+      else => planner.patch("/links/1", `{"flagged":true}`)
+    }))
+
+    (surveyed, removed, flagged) = (replies[0], replies[1], replies[2])
+    was_flagged = flagged.status() == 200
+    if was_flagged { expect flagged.int_at("revision") == 2 }
+    if removed.status() == 204 {
+      expect surveyed.status() == 404 and report(1).status() == 404
+      expect was_flagged or flagged.status() == 404
+    } else {
+      expect is_outdated(removed, present: 3) and has_profile(1, revision: 3, hill: 55)
+      expect was_flagged or is_outdated(flagged, present: 3)
+      expect report(1).json_at("flagged") == "{was_flagged}"
+    }
+  })
+}
+
+test "whatever fails, one survey never replaces another that was sent for the same revision" {
+  with_server(() => {
+    add_edited_link()
+    hills: List<GroundHeight> = [20, 63]
+    replies = simulate(() => tasks.map(hills, hill => resurvey_as(if_at(`"2"`), 1, hill)))
+    for at, reply in replies {
+      if reply.end is :status(200) { expect has_profile(1, revision: 3, hill: hills[at]) }
+      if reply.end is :status(412) { expect has_profile(1, revision: 3, hill: hills[1 - at]) }
+    }
+
+    expect answer_in(report(1))
+      == if has_profile(1, revision: 2, hill: 60) {
+        (2, "1.19")
+      } else {
+        (3, if has_profile(1, revision: 3, hill: 20) { "0.48" } else { "1.34" })
+      }
+  })
+}
+
 test "If-Match may be a long list" {
   with_server(() => {
     add_edited_link()
@@ -779,12 +838,36 @@ fn expect_listed(query: Str, model: [ModelLink], is_wanted: fn(ModelLink) -> Boo
 
 type SmallId = Int where 1 <= it <= 4  // so that actions often name the same link
 
+type SmallRevision = Int where 1 <= it <= 3  // so that it's often the link's
+
+// What a write sends as If-Match.
+type Named = nothing | star | one(SmallRevision) | two(SmallRevision, SmallRevision) | weak
+
+fn Named.client(self) -> TestClient {
+  match self {
+    :nothing => anonymous()
+    :star => if_at("*")
+    :one(revision) => if_at("\"{revision}\"")
+    :two(first, second) => if_at("\"{first}\", \"{second}\"")
+    :weak => if_at(`W/"1"`)
+  }
+}
+
+fn Named.matches(self, present: Int) -> Bool {
+  match self {
+    :nothing | :star => true
+    :one(revision) => revision == present
+    :two(first, second) => first == present or second == present
+    :weak => false
+  }
+}
+
 type Action =
   | add(Survey)
-  | resurvey(SmallId, Survey)
-  | flag(SmallId, Bool)
-  | rename(SmallId)
-  | remove(SmallId)
+  | resurvey(SmallId, Named, Survey)
+  | flag(SmallId, Named, Bool)
+  | rename(SmallId, Named)
+  | remove(SmallId, Named)
   | lose_power
 
 type Actions = List<Action> where it.size <= 10
@@ -805,24 +888,27 @@ test "the server agrees with a plain list of links" (
           expect add_profile(survey.profile_json()).int_at("id") == last_id
           model.push(ModelLink { id: last_id, survey })
         }
-        :resurvey(id, survey) => edit_model(
-          edit model,
-          id,
-          put_profile(id, survey.profile_json()),
-          link => {
-            link.survey = survey
-            link.revision += 1
-          },
-        )
-        :flag(id, is_flagged) => {
-          reply = anonymous().patch("/links/{id}", "\{\"flagged\":{is_flagged}}")
-          edit_model(edit model, id, reply, link => link.is_flagged = is_flagged)
+        :resurvey(id, named, survey) => {
+          reply = named.client().put("/links/{id}/profile", survey.profile_json())
+          if expect_outcome(model, id, named, reply, 200) is some(at) {
+            model[at].survey = survey
+            model[at].revision += 1
+          }
         }
-        :rename(id) => edit_model(edit model, id, rename(id, "crest"), link => link.name = "crest")
-        :remove(id) => {
-          status = if model.any(link => link.id == id) { 204 } else { 404 }
-          expect anonymous().delete("/links/{id}").status() == status and report(id).status() == 404
-          model.retain(link => link.id != id)
+        :flag(id, named, is_flagged) => {
+          reply = named.client().patch("/links/{id}", "\{\"flagged\":{is_flagged}}")
+          if expect_outcome(model, id, named, reply, 200) is some(at) {
+            model[at].is_flagged = is_flagged
+          }
+        }
+        :rename(id, named) => {
+          reply = named.client().patch("/links/{id}", `{"name":"crest"}`)
+          if expect_outcome(model, id, named, reply, 200) is some(at) { model[at].name = "crest" }
+        }
+        :remove(id, named) => {
+          reply = named.client().delete("/links/{id}")
+          if expect_outcome(model, id, named, reply, 204) is some(at) { _ = model.remove(at) }
+          if not model.any(link => link.id == id) { expect report(id).status() == 404 }
         }
         :lose_power => {
           power_loss()
@@ -840,12 +926,21 @@ test "the server agrees with a plain list of links" (
   })
 }
 
-// Makes an edit in the model, and expects the server's `reply` to agree on whether the link exists.
-fn edit_model(edit model: List<ModelLink>, id: Int, reply: Reply, change: fn(edit ModelLink)) {
-  expect reply.status() == if model.any(link => link.id == id) { 200 } else { 404 }
-  for edit link in model {
-    if link.id == id { change(edit link) }
+// Expects the server's `reply` to agree with the model on whether a write goes ahead. If it does,
+// this returns the link's position in the model.
+fn expect_outcome(model: [ModelLink], id: Int, named: Named, reply: Reply, accepted: Int) -> Int? {
+  at = model.find_where(link => link.id == id) else {
+    expect reply.status() == 404
+    return none
   }
+
+  if not named.matches(model[at].revision) {
+    expect is_outdated(reply, present: model[at].revision)
+    return none
+  }
+
+  expect reply.status() == accepted
+  at
 }
 
 fn set_up_planner(name: Str) -> Customer {
