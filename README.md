@@ -52,7 +52,7 @@ That makes revision 2, so sending it again gives:
 | `PATCH /links/:id` | Sets `name` or `flagged` |
 | `DELETE /links/:id` | Removes a link |
 | `GET /links/:id/critical-k` | Reports the link's factor |
-| `GET /links` | States the range, and reports every link, worst first. `?flagged=` and `?fades_at=` filter the list |
+| `GET /links` | States the range, and reports every link, worst first. `?flagged=` and `?fades_at=` filter the list. Any other parameter, or an empty filter, gets 400 |
 | `GET /links.csv` | The same list as a spreadsheet, with the same filters |
 | `GET /healthz` | Says whether the server is up |
 

@@ -694,6 +694,58 @@ fn answers_at(path: Str) -> Text { answers_in(anonymous().get(path)) }
 
 const register_paths: List<Text> = ["/links", "/links.csv"]
 
+fn expect_bad_filter(query: Str, field: Str) {
+  for path in register_paths {
+    reply = anonymous().get("{path}?{query}")
+    expect reply.status() == 400 and reply.text_at("field") == field
+  }
+}
+
+test "a filter that isn't known is refused by name" {
+  with_server(() => {
+    _ = add_link("ridge", 50)
+    expect_bad_filter("fade_at=0.67", field: "fade_at")
+    expect_bad_filter("flagged=true&Fades_at=1", field: "Fades_at")
+    expect_bad_filter("page&flagged=true", field: "page")
+    expect_bad_filter("flagged%5B%5D=true", field: "flagged[]")
+    expect_bad_filter("flagged+=true", field: "flagged ")
+    expect_bad_filter("?flagged=true", field: "?flagged")
+    expect_bad_filter("%zz=1", field: "%zz")
+    expect_bad_filter("%ff=1", field: "\u{fffd}")
+    for path in register_paths { expect anonymous().get("{path}?=0.67").status() == 400 }
+  })
+}
+
+test "a filter needs exactly one value" {
+  with_server(() => {
+    _ = add_link("ridge", 50)
+    for name in ["flagged", "fades_at"] {
+      for query in ["{name}", "{name}=", "{name}=+", "{name}=1&{name}=", "{name}=1&{name}=1"] {
+        expect_bad_filter(query, field: name)
+      }
+    }
+
+    expect_bad_filter("flagged=true&fades_at", field: "fades_at")
+  })
+}
+
+test "a bare ? is no filter, an escaped name is heeded, and other routes ignore a query" {
+  with_server(() => {
+    _ = add_link("ridge", 50)
+    expect anonymous().post("/links?x=", new_link("valley", 10)).status() == 201
+    for path in register_paths {
+      for query in ["", "&"] { expect answers_at("{path}?{query}") == "1@1=0.86 2@1=0.41" }
+      for query in ["fades_at=0.67", "&fades%5Fat=0.67&"] {
+        expect answers_at("{path}?{query}") == "1@1=0.86"
+      }
+    }
+
+    for path in ["/links/1", "/links/1/critical-k", "/healthz"] {
+      expect anonymous().get("{path}?fade_at=0.67&flagged").status() == 200
+    }
+  })
+}
+
 test "a list or a spreadsheet that races edits shows the register at one moment" {
   path = each(register_paths)
   with_server(() => {

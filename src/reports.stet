@@ -2,7 +2,9 @@
 part proofs/reports
 
 import csv
+import error
 import json { Json }
+import url
 import server/http { Anyone, Request, Response }
 import server/sheets
 import server/verbs { Verbs }
@@ -93,7 +95,23 @@ fn show(_: Anyone, request: Request, id: Int) -> Report {
   Entry(request, rows.find(request, id)).report()
 }
 
-data Filter is http.Query { flagged: Bool?, fades_at: Factor? }
+data Filter { flagged: Bool?, fades_at: Factor? }
+
+Filter is http.Query { null_is_none = false }  // An empty value is refused, and not ignored.
+
+// The library ignores a parameter that Filter has no field for, which would list every link.
+fn refuse_unknown_filters(request: Request) {
+  for param in url.parse_query(query_of(request)) {
+    if param.name != "flagged" and param.name != "fades_at" {
+      fail error.with_field(
+        error.bad_request("isn't a known filter", code: "unknown_name"),
+        param.name,
+      )
+    }
+  }
+}
+
+fn query_of(request: Request) -> Str { request.target().cut('?').1 else "" }
 
 spec fn Filter.asks_for(self, link: Link) -> Bool {
   (@flagged is none or @flagged == link.is_flagged)
@@ -134,6 +152,7 @@ fn worst_first(request: Request, filter: Filter) -> List<Entry> {
     any rows.all(_) returned stored { is_list_of(reports_of(result), stored, filter) }
   }
 
+  refuse_unknown_filters(request)
   stored = rows.all(request)
   var entries = matching(request, stored, filter)
   spec unsorted = entries
@@ -189,7 +208,9 @@ fn list(_: Anyone, request: Request, filter: Filter) -> Register {
   }
 
   claim if succeeds { result.range.lowest == 0.01 and result.range.highest == 10 }
-  claim if fails { rows.all failed _ or factors.critical_of failed _ }
+  claim if fails {
+    refuse_unknown_filters failed _ or rows.all failed _ or factors.critical_of failed _
+  }
 
   range = Range { lowest: clearance.lowest_factor, highest: clearance.highest_factor }
   Register { range, links: worst_first(request, filter).map(entry => entry.report()) }
@@ -234,7 +255,9 @@ fn download(_: Anyone, request: Request, filter: Filter) -> Response {
     }
   }
 
-  claim if fails { rows.all failed _ or factors.critical_of failed _ }
+  claim if fails {
+    refuse_unknown_filters failed _ or rows.all failed _ or factors.critical_of failed _
+  }
 
   // There are no nulls, but only this method lets each row choose its name's format.
   var sheet = csv.Writer.for_people(',')
