@@ -77,6 +77,8 @@ where the beam is the straight line between the antennas. At k = 0 no point is c
 **Edits** (src/state.stet, src/links.stet):
 - No route can change a profile without raising its revision, or give a link an id that was used before. So once an id and revision have stood for a profile, they never stand for another, even after a removal.
 - Adding a link or replacing its profile stores the profile that was sent. No write changes another link, and a rename or a flag keeps the revision.
+- A survey, a rename, a flag or a removal goes ahead only if its `If-Match` allows the revision that the link is at in that same write. One that's refused for its revision leaves the link as it was. Once a survey that names one revision is accepted, the link is no longer at it.
+- An `If-Match` allows a revision only if it's `*`, or has that revision in quotes as one of its items (src/if_match.stet). Fetching the header, and that such an item is always accepted, are only tested.
 
 **What goes into the cache** (src/rows.stet, src/factors.stet):
 - An answer is asked for and kept under the id and revision of a link that was read from the store, and what's kept is right for that link's profile. Nothing else puts an answer there.
@@ -85,6 +87,7 @@ where the beam is the straight line between the antennas. At k = 0 no point is c
 - A report has the id, name, revision and flag of the link that was read, and its `status`, `critical_k` and `obstacle` are right for that link's profile.
 - The list has one such report for each link that its filters ask for, and no other. Obstructed links come first, then higher factors, and ties are in order of id.
 - After its headings, the spreadsheet has one row for each link of that list, in the same order.
+- Neither is given if the query has a parameter other than `flagged` and `fades_at`. Reading their values, and refusing an empty one, is only tested.
 
 ### Where the proofs stop
 - **At the cache.** Its library makes no claim about what it returns. So "after an edit, no answer from an earlier revision is returned" is proved only if the cache keeps its keys apart and gives an answer back unchanged.
@@ -99,6 +102,7 @@ where the beam is the straight line between the antennas. At k = 0 no point is c
 ### Only tested
 - The cache and the store do what the proofs suppose. A report, the list and the spreadsheet are each read during edits, with races, crashes and disk faults.
 - What was acknowledged outlasts a crash, and a refused edit changes nothing.
+- Of twenty surveys sent at once for one revision, exactly one is accepted. A 404 or a 400 comes before a 412, and a repeated write gets its first reply.
 - Valid requests are accepted, a rename or a flag sets what was sent, and the JSON and the spreadsheet's cells show the right values. Generated runs of edits and power failures compare those replies with a plain list of links.
 - The limits in NOTES.md, at their edges. The scripts in test/ send the built server the largest profiles and bodies, and fill its register.
 - A register that fills the server's memory is loaded again after a restart, and one of large profiles is still listed and downloaded in full.

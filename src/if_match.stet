@@ -21,6 +21,14 @@ pub fn condition_of(request: Request) -> Condition {
 }
 
 fn parse(header: [u8]) -> Condition {
+  // Only a lone star allows every revision, and no other is allowed unless an item spells it.
+  claim (result is :any_revision) == (header.trim() == "*")
+  claim if result is :one_of(named) {
+    every revision in named {
+      any item in header.split(',').list() { item.trim() == "\"{revision}\"".bytes }
+    }
+  }
+
   if header.trim() == "*" { return :any_revision }
   :one_of(header.split(',').filter_map(item => revision_in(item.trim())))
 }
@@ -33,6 +41,8 @@ fn revision_in(tag: [u8]) -> Int? {
 
 // Call this inside the write, so that no other edit can come between the two.
 pub fn Condition.check(self, revision: Int) {
+  claim succeeds == @allows(revision)
+
   if self is :one_of(named) and not named.has(revision) {
     fail error.new(412, "If-Match doesn't match the link, which is at revision {revision}")
   }

@@ -77,6 +77,13 @@ fn replace_profile(_: Anyone<NoLimit>, request: Request, id: Int, surveyed: Prof
       fails
     }
 
+    claim if fails { state.links.row(id) == (old state).links.row(id) }
+
+    // A survey for one revision replaces only that one, and leaves none for a second to replace.
+    claim if succeeds and condition is :one_of([named]) {
+      (old state).links.row(id)?.revision == named and state.links.row(id)?.revision != named
+    }
+
     var link = error.found(state.links.get(id))
     condition.check(link.revision)
     link.profile = Frozen.of(surveyed)
@@ -94,6 +101,11 @@ fn relabel(_: Anyone<NoLimit>, request: Request, id: Int, patch: http.Patch<Labe
   database.write(request, rules.no_caller(), (state, _) => {
     claim state.links.differs_only_at(old state.links, id)
     claim state.links.row(id)?.revision == (old state).links.row(id)?.revision
+    claim if succeeds {
+      (old state).links.row(id) is some(was) and condition.allows(was.revision)
+    }
+
+    claim if fails { state.links.row(id) == (old state).links.row(id) }
 
     var link = error.found(state.links.get(id))
     labels = patch.applied_to(Labels { name: link.name, flagged: link.is_flagged })
@@ -115,6 +127,8 @@ fn remove(_: Anyone<NoLimit>, request: Request, id: Int) -> Response {
     } else {
       fails
     }
+
+    claim if fails { state.links.row(id) == (old state).links.row(id) }
 
     condition.check(error.found(state.links.get(id)).revision)
     state.links.remove(id)

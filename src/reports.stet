@@ -101,6 +101,8 @@ Filter is http.Query { null_is_none = false }  // An empty value is refused, and
 
 // The library ignores a parameter that Filter has no field for, which would list every link.
 fn refuse_unknown_filters(request: Request) {
+  claim succeeds == has_only_known_filters(request)
+
   for param in url.parse_query(query_of(request)) {
     if param.name != "flagged" and param.name != "fades_at" {
       fail error.with_field(
@@ -112,6 +114,12 @@ fn refuse_unknown_filters(request: Request) {
 }
 
 fn query_of(request: Request) -> Str { request.target().cut('?').1 else "" }
+
+spec fn has_only_known_filters(request: Request) -> Bool {
+  every param in url.params_of(query_of(request)) {
+    param.name == "flagged" or param.name == "fades_at"
+  }
+}
 
 spec fn Filter.asks_for(self, link: Link) -> Bool {
   (@flagged is none or @flagged == link.is_flagged)
@@ -208,6 +216,7 @@ fn list(_: Anyone, request: Request, filter: Filter) -> Register {
   }
 
   claim if succeeds { result.range.lowest == 0.01 and result.range.highest == 10 }
+  claim if succeeds { has_only_known_filters(request) }
   claim if fails {
     refuse_unknown_filters failed _ or rows.all failed _ or factors.critical_of failed _
   }
@@ -255,6 +264,7 @@ fn download(_: Anyone, request: Request, filter: Filter) -> Response {
     }
   }
 
+  claim if succeeds { has_only_known_filters(request) }
   claim if fails {
     refuse_unknown_filters failed _ or rows.all failed _ or factors.critical_of failed _
   }
