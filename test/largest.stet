@@ -2,6 +2,7 @@
 import exec
 import json { Json }
 import settings
+import tasks
 import web
 import ./built { start }
 
@@ -53,6 +54,27 @@ fn check_body_limit(api: web.Client, method: Str, path: Url, body: Str, accepted
   if status_of(api, method, path, padded + " ") != 413 { panic("no limit on a body") }
 }
 
+// Twenty of the largest surveys race for link 2, each with a long list that ends in its revision.
+fn check_racing_surveys(api: web.Client) {
+  revisions = List.filled_by(3_000, i => "\"{i + 100}\", ").join("") + `"1"`
+  statuses = tasks.map_index(20, max_tasks: 20, i => {
+    body = json.encode(profile_of(max_points, hill: F64(i)))
+    request = web.Request {
+      method: "PUT",
+      headers: [("if-match", revisions)],
+      body: :bytes("application/json", body.bytes),
+    }
+
+    api.send("/links/2/profile", request).status() else panic("a request got no reply")
+  })
+
+  accepted = statuses.find(200) else panic("no survey was accepted")
+  if statuses.count(status => status == 412) != 19 { panic("an outdated survey didn't get 412") }
+  if api.get_json<Details>("/links/2").profile != profile_of(max_points, hill: F64(accepted)) {
+    panic("the accepted survey wasn't the one stored")
+  }
+}
+
 fn time_list(api: web.Client, worst: Report) -> Duration {
   started = Clock.monotonic()
   links = api.get_json<Register>("/links").links
@@ -90,6 +112,7 @@ fn main() {
   rows = api.get("/links.csv").body.count(byte => byte == '\n')
   if rows != link_count + 1 { panic("the spreadsheet is incomplete") }
 
+  check_racing_surveys(api)
   check_body_limit(api, "POST", "/links", new_link, accepted: 201)
   surveyed = json.encode(profile_of(max_points, hill: 63))
   check_body_limit(api, "PUT", "/links/1/profile", surveyed, accepted: 200)
