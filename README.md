@@ -87,7 +87,7 @@ where the beam is the straight line between the antennas. At k = 0 no point is c
 - A report has the id, name, revision and flag of the link that was read, and its `status`, `critical_k` and `obstacle` are right for that link's profile.
 - The list has one such report for each link that its filters ask for, and no other. Obstructed links come first, then higher factors, and ties are in order of id.
 - After its headings, the spreadsheet has one row for each link of that list, in the same order.
-- Neither is given if the query has a parameter other than `flagged` and `fades_at`. Reading their values, and refusing an empty one, is only tested.
+- Neither is given if the query has a parameter other than `flagged` and `fades_at`. Finding the query in the request, reading the two values and refusing an empty one are only tested.
 
 ### Where the proofs stop
 - **At the cache.** Its library makes no claim about what it returns. So "after an edit, no answer from an earlier revision is returned" is proved only if the cache keeps its keys apart and gives an answer back unchanged.
