@@ -12,8 +12,11 @@ None.
 6. A change that was acknowledged is never lost, and one that was refused changes nothing: not the profile, the revision, the labels or the reported factor.
 7. Of several points that could be named as the obstacle, the one nearest to tower A is.
 8. After a restart, the server can load whatever register it accepted, in the same memory.
-9. A write that names a revision never changes or removes a link that's at another revision. Of several profiles sent at once for the same revision, at most one is accepted.
+9. A write that names a revision never changes or removes a link that's at another revision. Of several profiles or antenna heights sent at once for the same revision, at most one is accepted.
 10. A list or a spreadsheet is never given with a filter that was sent and ignored.
+11. A plan keeps within the limits, lowers no antenna, and clears every point at `k` by the same rule as the critical factor. With a centimeter less of rise, if it has any, some point fails. It's `null` only if no rise of its kind would do.
+12. Asking for plans changes nothing that anyone is told later. Each reply is wholly for the revision that it names, and for the `k` and limits that were sent, and never for a revision that was replaced before the request began.
+13. Setting the antennas never changes the terrain, or undoes a survey that arrives at the same time.
 
 ## Other rules
 - The register's range is 0.01 to 10.00. It starts at 0.01 because at 0 the bulge has no bound, so "one hundredth lower it fails" is true even of the best link.
@@ -22,17 +25,18 @@ None.
 - There are no accounts, so anyone who can reach the server may read and edit the whole register.
 - Only a planner flags a link, by hand.
 - A read that overlaps an edit answers for the register as it stood at one moment during that read, and names the revision. A read that starts after an edit was acknowledged always sees that edit.
-- A profile has 1 to 10,000 points, and a request that carries one may be 2 MB.
+- A profile has 1 to 10,000 points, and a request that carries one, or that sets its antennas, may be 2 MB.
 - A link is up to 1,000 km long, its ground is within 10,000 m of sea level, its antennas are 0 to 10,000 m high, and its frequency is 1 to 1,000,000 MHz.
 - A number with too many decimal places is refused, and never rounded.
 - A name has 1 to 200 characters, counted as Unicode code points, and two links may share one.
 - The register holds 10,000 links, and one more gets 409.
 - In a list, obstructed links come first, then higher factors, and ties are in order of id.
 - The list is sent whole. So a server whose memory is nearly full of links may answer 503 for a long list or spreadsheet, while single links can still be read and removed.
-- On the list and the spreadsheet, a query parameter other than `flagged` and `fades_at` gets 400, with its name in `field`, and case matters. So does a filter that has an empty value, or none. A bare `?` is no filter, and the other routes ignore a query.
-- Every `PUT` of a profile makes a new revision, even if nothing differs, and earlier revisions aren't kept. Without `If-Match`, the later of two edits wins.
+- On the list and the spreadsheet, a query parameter other than `flagged` and `fades_at` gets 400, with its name in `field`, and case matters. So does a filter that has an empty value, or none. A bare `?` is no filter.
+- On the antenna plans, a parameter that's unknown, empty, repeated or out of range gets 400, with its name in `field`, and so does a missing `k`. Those come before a missing link's 404, except for a limit that's below the present antenna, which can't be known without the link. The other routes ignore a query.
+- Every `PUT` of a profile or of the antennas makes a new revision, even if nothing differs, and earlier revisions aren't kept. Without `If-Match`, the later of two edits wins. A profile includes its antennas, so a later survey replaces heights that were set.
 - A `PUT`, `PATCH` or `DELETE` with `If-Match` goes ahead only if the link is at a revision that it names when the write is made. Otherwise it gets 412, with a message that gives the present revision. A missing link's 404 and a bad body's 400 come first.
 - `If-Match` is `*`, which matches any revision, or a list of one or more revisions in double quotes, spelled as replies give them. Any other item, such as `W/"2"`, `2`, `"02"` or a `*` in a list, matches nothing, though the rest of its list still can. An empty `If-Match` matches nothing.
 - A write that's repeated within a day, with the same `Idempotency-Key` header and from the same address, gets the first reply again, and makes no new link or revision. That holds though the revision has moved on, and whatever `If-Match` the repeat has. A different method, path or body under that key gets 409.
-- Renaming or flagging a link keeps its revision and its answer. A new profile keeps its flag.
+- Renaming or flagging a link keeps its revision and its answer. A new profile or new antennas keep its name and its flag.
 - In the spreadsheet, an obstructed link's factor is blank, and a name that could be taken for a formula, a number, a date or a time has a ' before it, as MAR12 does and Site 4 doesn't. Only English month names count, so MAI12 has none.
