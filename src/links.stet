@@ -4,10 +4,10 @@ import json { Json }
 import server/http { Anyone, Created, NoLimit, Reply, Request, Response }
 import server/rules
 import server/verbs { Verbs }
-import ./if_match
-import ./profile { Profile }
+import ./if_match { Condition }
+import ./profile { Antennas, Profile }
 import ./rows
-import ./state { database, Link, Name }
+import ./state { database, Link, Name, State }
 
 pub fn add_routes(edit router: http.Router<()>) {
   router.read("GET /links/:id", show)
@@ -18,6 +18,7 @@ pub fn add_routes(edit router: http.Router<()>) {
   router.with(http.Options { max_body: 2_000_000 }, group => {
     group.write("POST /links", add)
     group.write("PUT /links/:id/profile", replace_profile)
+    group.write("PUT /links/:id/antennas", set_antennas)  // so that its refusals are a profile's
   })
 }
 
@@ -84,13 +85,31 @@ fn replace_profile(_: Anyone<NoLimit>, request: Request, id: Int, surveyed: Prof
       (old state).links.row(id)?.revision == named and state.links.row(id)?.revision != named
     }
 
-    var link = error.found(state.links.get(id))
-    condition.check(link.revision)
-    link.profile = Frozen.of(surveyed)
-    link.revision += 1
-    state.links.put(id, link)
-    http.json_of(200, saved(id, link))
+    revise(edit state, id, condition, _ => surveyed)
   })
+}
+
+// The rest of the profile is read inside the write, so a survey that has just been saved stays.
+fn set_antennas(_: Anyone<NoLimit>, request: Request, id: Int, antennas: Antennas) -> Response {
+  condition = if_match.condition_of(request)
+  database.write(request, rules.no_caller(), (state, _) => {
+    revise(edit state, id, condition, present => present.with_antennas(antennas))
+  })
+}
+
+// Gives a link its next revision, whose profile is made from the present one.
+fn revise(
+  edit state: State,
+  id: Int,
+  condition: Condition,
+  next_profile: fn(Profile) -> Profile,
+) -> Response {
+  var link = error.found(state.links.get(id))
+  condition.check(link.revision)
+  link.profile = Frozen.of(next_profile(link.profile))
+  link.revision += 1
+  state.links.put(id, link)
+  http.json_of(200, saved(id, link))
 }
 
 data Labels is Json { name: Name, flagged: Bool }

@@ -30,3 +30,14 @@ pub data Profile is Json {
     "must have distances that strictly increase",
     every point in points { point.distance_m < length_m },
     "must have every point between the two towers"
+
+// The height of each antenna above its tower's ground.
+pub data Antennas is Json { antenna_a_m: AntennaHeight, antenna_b_m: AntennaHeight }
+
+pub fn Profile.with_antennas(self, antennas: Antennas) -> Profile {
+  Profile {
+    ..self,
+    tower_a: Tower { ..@tower_a, antenna_m: antennas.antenna_a_m },
+    tower_b: Tower { ..@tower_b, antenna_m: antennas.antenna_b_m },
+  }
+}

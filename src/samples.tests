@@ -1,5 +1,5 @@
 // Profiles that several files' tests share.
-import ./profile { Distance, GroundHeight, Point, Profile, Tower }
+import ./profile { AntennaHeight, Distance, GroundHeight, Point, Profile, Tower }
 
 // A 40 km link at 6 GHz, with both antennas 100 m above sea level and a hill halfway along.
 pub fn with_hill(height: GroundHeight) -> Profile {
@@ -22,6 +22,22 @@ pub fn with_points(points: [(Distance, GroundHeight)]) -> Profile {
   Profile {
     ..with_hill(0),
     points: points.map(((distance_m, ground_m)) => Point { distance_m, ground_m }),
+  }
+}
+
+// README.md's link, with its hill at this height.
+pub fn ridge(hill: GroundHeight = 50) -> Profile { with_points([(5_000, 10), (20_000, hill)]) }
+
+// The link of `with_points`, with antennas of these heights.
+pub fn with_heights(
+  a: AntennaHeight,
+  b: AntennaHeight,
+  points: [(Distance, GroundHeight)],
+) -> Profile {
+  Profile {
+    ..with_points(points),
+    tower_a: Tower { ground_m: 70, antenna_m: a },
+    tower_b: Tower { ground_m: 70, antenna_m: b },
   }
 }
 
