@@ -13,8 +13,8 @@ part proofs/clearance
 import big { Integer }
 import json { Json }
 import ./fraction { Fraction, ratio }
-import ./profile { Point, Profile, Tower }
-import ./textbook { is_clear_before, is_first_to_fail, keeps_clearance, link_clears }
+import ./profile { Meters, Point, Profile, Tower }
+import ./textbook { is_clear_before, is_first_to_fail, keeps_clearance, keeps_margin, link_clears }
 
 pub type K = Decimal(2)
 
@@ -26,6 +26,13 @@ pub type Factor = K where lowest_factor <= it <= highest_factor
 // A factor in the range, or the 0 that's one hundredth below it.
 type Trial = K where 0 <= it <= highest_factor
 
+// The room that a point leaves beyond 60% of the zone. Every point has the lowest of these, since
+// the earth's bulge is under 2,000 km, and none has the highest, which is the beam's greatest
+// height.
+pub const lowest_margin: Meters = -3_000_000
+pub const highest_margin: Meters = 30_000
+pub type Margin = Meters where lowest_margin <= it <= highest_margin
+
 const earth_radius_cm = 637_100_000
 const light_cm_per_second = 29_979_245_800
 
@@ -35,6 +42,14 @@ fn is_clear(profile: Profile, point: Point, k: Trial) -> Bool {
   proved require point.distance_m < profile.length_m
   claim result == keeps_clearance(profile, point, k.units)
 
+  has_margin(profile, point, k, 0)
+}
+
+// Whether the point would be clear if its ground were higher by `margin`.
+fn has_margin(profile: Profile, point: Point, k: Trial, margin: Margin) -> Bool {
+  proved require point.distance_m < profile.length_m
+  claim result == keeps_margin(profile, point, k.units, margin.units)
+
   proof without_fractions(profile, point, k.units)
   length = profile.length_m.units
   (d1, d2) = (point.distance_m.units, length - point.distance_m.units)
@@ -42,7 +57,7 @@ fn is_clear(profile: Profile, point: Point, k: Trial) -> Bool {
   // Each of these is a height in centimeters, multiplied by `length * scale`.
   scale = i128(k.units) * earth_radius_cm
   beam = (top_cm(profile.tower_a) * d2 + top_cm(profile.tower_b) * d1) * scale
-  ground = point.ground_m.units * length * scale
+  ground = (point.ground_m.units + margin.units) * length * scale
   bulge = 50 * i128(d1 * d2) * length
   gap = beam - ground - bulge
   if gap < 0 { return false }
@@ -53,6 +68,15 @@ fn is_clear(profile: Profile, point: Point, k: Trial) -> Bool {
   zone = i128(d1 * d2) * length * (9 * light_cm_per_second)
   needed = Integer.from_i128(zone).mul(Integer.from_i128(scale * scale))
   available.compare(needed) >= 0
+}
+
+// Of the points that don't have this margin, returns the nearest to tower A.
+pub fn first_short_of(profile: Profile, k: Factor, margin: Margin) -> Point? {
+  for point in profile.points {
+    if not has_margin(profile, point, k, margin) { return point }
+  }
+
+  none
 }
 
 // `factor` is none if the link is obstructed, which means that no factor in the range clears it.

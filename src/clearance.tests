@@ -1,5 +1,5 @@
-import random
-import ./profile { AntennaHeight, Distance, Frequency, GroundHeight, Megahertz, Meters }
+import ./floats { textbook_margin }
+import ./profile { AntennaHeight, Distance, Frequency, GroundHeight }
 import ./samples { with_hill, with_points }
 
 // Worked by hand. Halfway along, the zone's radius is 22.35 m, of which 60% is 13.41 m, and the
@@ -70,19 +70,6 @@ test "the obstacle is the nearest point that fails, even if a later one fails by
   expect named_among([(1, -5_000), (39_999, 0)]) == (0.01, 1)
 }
 
-// The textbook's formulas in floating point, which share nothing with the code. This returns the
-// meters that a point has to spare.
-fn textbook_margin(profile: Profile, point: Point, k: F64) -> F64 {
-  (length, d1) = (F64(profile.length_m), F64(point.distance_m))
-  top_a = F64(profile.tower_a.ground_m) + F64(profile.tower_a.antenna_m)
-  top_b = F64(profile.tower_b.ground_m) + F64(profile.tower_b.antenna_m)
-  beam = top_a + (top_b - top_a) * d1 / length
-  bulge = d1 * (length - d1) / (2.0 * k * 6_371_000.0)
-  wavelength = 299.792458 / F64(profile.frequency_mhz)
-  radius = (wavelength * d1 * (length - d1) / length).sqrt()
-  beam - F64(point.ground_m) - bulge - 0.6 * radius
-}
-
 fn expect_as_in_textbook(profile: Profile) {
   rounding = 1e-9  // in meters
   found = critical(profile)
@@ -100,36 +87,10 @@ fn expect_as_in_textbook(profile: Profile) {
   expect nearer.all(point => textbook_margin(profile, point, failing_k) > -rounding)
 }
 
-// Terrain of a likely size, so that most factors fall inside the range and not at its ends.
 test "likely links agree with the textbook" (seed: u64) {
-  var rng = random.new(seed), points = List<Point>(), distance = 0
-  for _ in 0..=rng.below(30) {
-    distance += 1 + rng.below(400_000)
-    points.push(Point {
-      distance_m: Meters.units(distance),
-      ground_m: Meters.units(rng.below(9_000)),
-    })
-  }
-
-  expect_as_in_textbook(Profile {
-    length_m: Meters.units(distance + 1 + rng.below(400_000)),
-    frequency_mhz: Megahertz.units(900_000 + rng.below(40_000_000)),
-    tower_a: Tower { ground_m: 60, antenna_m: Meters.units(rng.below(15_000)) },
-    tower_b: Tower { ground_m: 90, antenna_m: Meters.units(rng.below(15_000)) },
-    points,
-  })
+  expect_as_in_textbook(samples.likely(seed))
 }
 
 test "the most extreme links agree with the textbook" {
-  low = Tower { ground_m: -10_000, antenna_m: 0 }
-  high = Tower { ground_m: 10_000, antenna_m: 10_000 }
-  distance_m: Distance = each(0.01, 500_000, 999_999.99)
-  ground_m: GroundHeight = each(-10_000, 10_000)
-  expect_as_in_textbook(Profile {
-    length_m: 1_000_000,
-    frequency_mhz: each(1, 1_000_000),
-    tower_a: each(low, high),
-    tower_b: each(low, high),
-    points: [Point { distance_m, ground_m }],
-  })
+  expect_as_in_textbook(samples.each_extreme())
 }

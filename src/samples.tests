@@ -1,5 +1,6 @@
 // Profiles that several files' tests share.
-import ./profile { AntennaHeight, Distance, GroundHeight, Point, Profile, Tower }
+import random
+import ./profile { AntennaHeight, Distance, GroundHeight, Megahertz, Meters, Point, Profile, Tower }
 
 // A 40 km link at 6 GHz, with both antennas 100 m above sea level and a hill halfway along.
 pub fn with_hill(height: GroundHeight) -> Profile {
@@ -53,4 +54,39 @@ pub fn downhill() -> Profile {
 // The same ground with the towers swapped. Now the other hill decides, and needs 1.13.
 pub fn uphill() -> Profile {
   Profile { ..downhill(), tower_a: downhill().tower_b, tower_b: downhill().tower_a }
+}
+
+// Terrain of a likely size, so that most factors fall inside the range and not at its ends.
+pub fn likely(seed: u64) -> Profile {
+  var rng = random.new(seed), points = List<Point>(), distance = 0
+  for _ in 0..=rng.below(30) {
+    distance += 1 + rng.below(400_000)
+    points.push(Point {
+      distance_m: Meters.units(distance),
+      ground_m: Meters.units(rng.below(9_000)),
+    })
+  }
+
+  Profile {
+    length_m: Meters.units(distance + 1 + rng.below(400_000)),
+    frequency_mhz: Megahertz.units(900_000 + rng.below(40_000_000)),
+    tower_a: Tower { ground_m: 60, antenna_m: Meters.units(rng.below(15_000)) },
+    tower_b: Tower { ground_m: 90, antenna_m: Meters.units(rng.below(15_000)) },
+    points,
+  }
+}
+
+// A test that calls this runs once for each link that's at the ends of the limits.
+pub fn each_extreme() -> Profile {
+  low = Tower { ground_m: -10_000, antenna_m: 0 }
+  high = Tower { ground_m: 10_000, antenna_m: 10_000 }
+  distance_m: Distance = each(0.01, 500_000, 999_999.99)
+  ground_m: GroundHeight = each(-10_000, 10_000)
+  Profile {
+    length_m: 1_000_000,
+    frequency_mhz: each(1, 1_000_000),
+    tower_a: each(low, high),
+    tower_b: each(low, high),
+    points: [Point { distance_m, ground_m }],
+  }
 }

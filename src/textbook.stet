@@ -28,12 +28,17 @@ pub spec fn radius_squared(profile: Profile, point: Point) -> Fraction {
   wavelength.times(spread(profile, point)).over(meters(profile.length_m.units))
 }
 
-// At a factor of 0 the bulge has no bound, so nothing is clear.
-pub spec fn keeps_clearance(profile: Profile, point: Point, hundredths: Int) -> Bool {
+// Whether the point leaves 60% of the zone clear, with these centimeters to spare. At a factor of 0
+// the bulge has no bound, so nothing is clear.
+pub spec fn keeps_margin(profile: Profile, point: Point, hundredths: Int, spare: Int) -> Bool {
   if hundredths <= 0 { return false }
-  (room, share) = (headroom(profile, point, hundredths), ratio(60, 100))
+  (room, share) = (headroom(profile, point, hundredths).minus(meters(spare)), ratio(60, 100))
   room.is_at_least(whole(0))
     and room.times(room).is_at_least(share.times(share).times(radius_squared(profile, point)))
+}
+
+pub spec fn keeps_clearance(profile: Profile, point: Point, hundredths: Int) -> Bool {
+  keeps_margin(profile, point, hundredths, 0)
 }
 
 pub spec fn link_clears(profile: Profile, hundredths: Int) -> Bool {
