@@ -34,6 +34,14 @@ pub data Profile is Json {
 // The height of each antenna above its tower's ground.
 pub data Antennas is Json { antenna_a_m: AntennaHeight, antenna_b_m: AntennaHeight }
 
+pub fn Antennas.are_within(self, limits: Antennas) -> Bool {
+  @antenna_a_m <= limits.antenna_a_m and @antenna_b_m <= limits.antenna_b_m
+}
+
+pub fn Profile.antennas(self) -> Antennas {
+  Antennas { antenna_a_m: @tower_a.antenna_m, antenna_b_m: @tower_b.antenna_m }
+}
+
 pub fn Profile.with_antennas(self, antennas: Antennas) -> Profile {
   Profile {
     ..self,
