@@ -9,6 +9,7 @@ import server/cached
 import server/config
 import server/http
 import server/saved_state
+import ./advice
 import ./factors
 import ./links
 import ./reports
@@ -20,6 +21,7 @@ claim never uses cached.any_answer except [factors.critical_of]
 fn add_routes(edit router: http.Router<()>) {
   links.add_routes(edit router)
   reports.add_routes(edit router)
+  advice.add_routes(edit router)
   router.health("/healthz", () => true)
 }
 

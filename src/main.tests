@@ -7,7 +7,7 @@ import server/request_search
 import server/scenarios {
   Reply, TestClient, anonymous, becomes_true, kill, power_loss, set_disk_fault, start,
 }
-import ./profile { AntennaHeight, GroundHeight, Profile, Tower }
+import ./profile { AntennaHeight, Distance, GroundHeight, Profile, Tower }
 import ./samples
 import ./state { Name }
 
@@ -965,6 +965,163 @@ test "of a survey and antennas that are sent at once for one revision, just one 
       expect is_outdated(surveyed, present: 2) and set.status() == 200
       expect is_stored(1, revision: 2, samples.with_heights(45, 45, [(5_000, 10), (20_000, 50)]))
     }
+  })
+}
+
+fn ask(id: Int, query: Str) -> Reply { anonymous().get("/links/{id}/antenna-plans?{query}") }
+
+// A reply's revision, margin, and tightest point as "distance/ground".
+fn margin_in(reply: Reply) -> (Int, Text, Text) {
+  point = reply.json_at("tightest.distance_m") + "/" + reply.json_at("tightest.ground_m")
+  (reply.int_at("revision"), reply.json_at("margin_m"), point)
+}
+
+// A reply's plans for A, for B and for both, each as "(A, B)" or "null".
+fn plans_in(reply: Reply) -> Text {
+  ["raise_a", "raise_b", "raise_both"]
+    .map(plan => {
+      if reply.json_at(plan) == "null" { return "null" }
+      "(" + reply.json_at("{plan}.antenna_a_m") + ", " + reply.json_at("{plan}.antenna_b_m") + ")"
+    })
+    .join(" ")
+}
+
+fn add_points(points: [(Distance, GroundHeight)]) -> Int {
+  add_profile(json.encode(samples.with_points(points))).int_at("id")
+}
+
+test "a planner is told the margin at a factor, and three ways to clear the link" {
+  with_server(() => {
+    add_ridge()
+    expect ask(1, "k=0.67").body
+      == `{"id":1,"name":"ridge","revision":1,"k":0.67,"margin_m":-10.27,`
+        + `"tightest":{"distance_m":20000.00,"ground_m":50.00},`
+        + `"raise_a":{"antenna_a_m":50.54,"antenna_b_m":30.00},`
+        + `"raise_b":{"antenna_a_m":30.00,"antenna_b_m":50.54},`
+        + `"raise_both":{"antenna_a_m":40.27,"antenna_b_m":40.27},"k_at_limits":0.01}`
+
+    expect margin_in(ask(1, "k=0.85")) == (1, "-0.35", "20000.00/50.00")
+    expect plans_in(ask(1, "k=0.85")) == "(30.69, 30.00) (30.00, 30.69) (30.35, 30.35)"
+    expect margin_in(ask(1, "k=0.86")) == (1, "0.08", "20000.00/50.00")
+    expect plans_in(ask(1, "k=0.86")) == "(30.00, 30.00) (30.00, 30.00) (30.00, 30.00)"
+  })
+}
+
+test "plans keep to the limits that were sent, and asking changes no later answer" {
+  with_server(() => {
+    add_ridge()
+    if each(false, true) { _ = report(1) }  // with and without an answer already kept
+
+    uneven = ask(1, "k=0.67&max_a_m=35&max_b_m=60")
+    expect plans_in(uneven) == "null (30.00, 50.54) (35.00, 45.54)"
+    expect uneven.json_at("k_at_limits") == "0.59"
+
+    low = ask(1, "k=0.67&max_a_m=35&max_b_m=35")
+    expect plans_in(low) == "null null null" and low.json_at("k_at_limits") == "0.76"
+    expect margin_in(low) == (1, "-10.27", "20000.00/50.00")
+
+    expect answer_in(report(1)) == (1, "0.86") and is_stored(1, revision: 1, samples.ridge())
+    expect register_paths.all(path => answers_at(path) == "1@1=0.86")
+    expect plans_in(ask(1, "k=0.67")) == "(50.54, 30.00) (30.00, 50.54) (40.27, 40.27)"
+  })
+}
+
+test "every point counts toward a plan, and of two that are as tight the nearer is named" {
+  with_server(() => {
+    two_hills = ask(add_points([(8_000, 75), (30_000, 68)]), "k=0.67")
+    expect margin_in(two_hills) == (1, "-15.72", "8000.00/75.00")
+    expect plans_in(two_hills) == "(89.03, 30.00) (30.00, 108.59) (45.72, 45.72)"
+
+    twins = ask(add_points([(10_000, 70), (30_000, 70)]), "k=1")
+    expect margin_in(twins) == (1, "-5.16", "10000.00/70.00")
+    expect twins.int_at("id") == 2 and twins.json_at("k") == "1.00"
+  })
+}
+
+test "an obstructed link is answered like any other" {
+  with_server(() => {
+    _ = add_points([(2_000, 94), (20_000, 400)])
+    expect margin_in(ask(1, "k=1.33")) == (1, "-337.02", "20000.00/400.00")
+    expect ask(1, "k=1.33").json_at("raise_both") == heights("367.02", "367.02")
+    low = ask(1, "k=1.33&max_a_m=100&max_b_m=100")
+    expect plans_in(low) == "null null null" and low.json_at("k_at_limits") == "null"
+    expect report(1).text_at("status") == "obstructed"
+    expect report(1).json_at("obstacle") == `{"distance_m":2000.00,"ground_m":94.00}`
+
+    expect plans_in(ask(add_points([(10, 120)]), "k=1.33")) == "(50.46, 30.00) null (50.45, 50.45)"
+  })
+}
+
+fn expect_bad_question(query: Str, field: Str) {
+  reply = ask(1, query)
+  expect reply.status() == 400 and reply.text_at("field") == field
+}
+
+test "a parameter that's missing, unknown, empty, repeated or out of range is refused by name" {
+  with_server(() => {
+    add_ridge()
+    expect anonymous().get("/links/1/antenna-plans").text_at("field") == "k"
+    for query in [
+      "", "max_a_m=50", "k", "k=", "k=0", "k=10.01", "k=0.667", "k=x", "k=1&k=1", "k=1&k=",
+    ] {
+      expect_bad_question(query, field: "k")
+    }
+
+    for name in ["max_a_m", "max_b_m"] {
+      for rest in [
+        "",
+        "=",
+        "=+",
+        "=29.99",
+        "=-1",
+        "=10000.01",
+        "=50.001",
+        "=50&{name}=50",
+        "=&{name}=50",
+      ] {
+        expect_bad_question("k=1&{name}{rest}", field: name)
+      }
+    }
+
+    for name in ["max_a", "K", "flagged"] { expect_bad_question("k=1&{name}=50", field: name) }
+    for query in ["k=0.01", "k=10", "&%6B=1&"] { expect ask(1, query).status() == 200 }
+    expect ask(99, "k=1").status() == 404 and ask(99, "k=1&max_a_m=0").status() == 404
+    expect ask(99, "k=0").status() == 400 and ask(99, "k=1&max_a=50").status() == 400
+  })
+}
+
+test "each limit runs from its own tower's present antenna to 10,000" {
+  with_server(() => {
+    _ = add_profile(json.encode(samples.downhill()))
+    expect_bad_question("k=1&max_a_m=29.99", field: "max_a_m")
+    expect_bad_question("k=1&max_b_m=44.99", field: "max_b_m")
+    expect ask(1, "k=1&max_a_m=30&max_b_m=45").json_at("k_at_limits") == "0.77"
+    expect ask(1, "k=0.01&max_a_m=10000&max_b_m=10000").body == ask(1, "k=0.01").body
+
+    _ = set_antennas(anonymous(), 1, "10000", "0")
+    expect_bad_question("k=1&max_a_m=9999.99", field: "max_a_m")
+    expect ask(1, "k=1&max_b_m=0").status() == 200 and ask(1, "k=1").status() == 200
+  })
+}
+
+test "a plan can be sent back as it came, and later plans are for the new revision" {
+  with_server(() => {
+    add_ridge()
+    _ = set_antennas(if_at(`"1"`), 1, "40.26", "40.26")
+    expect margin_in(ask(1, "k=0.67")) == (2, "-0.01", "20000.00/50.00")
+    plan = ask(1, "k=0.67").json_at("raise_both")
+    expect if_at(`"2"`).put("/links/1/antennas", plan).int_at("revision") == 3
+    expect margin_in(ask(1, "k=0.67")) == (3, "0.00", "20000.00/50.00")
+    expect plans_in(ask(1, "k=0.67")) == "(40.27, 40.27) (40.27, 40.27) (40.27, 40.27)"
+
+    _ = put_profile(1, json.encode(samples.ridge(hill: 60)))
+    expect margin_in(ask(1, "k=0.67")) == (4, "-20.27", "20000.00/60.00")
+    expect ask(1, "k=0.67").json_at("raise_both") == heights("50.27", "50.27")
+
+    _ = rename(1, "crest")
+    expect ask(1, "k=0.67").text_at("name") == "crest"
+    _ = anonymous().delete("/links/1")
+    expect ask(1, "k=0.67").status() == 404
   })
 }
 

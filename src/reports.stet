@@ -2,7 +2,6 @@
 part proofs/reports
 
 import csv
-import error
 import json { Json }
 import url
 import server/http { Anyone, Request, Response }
@@ -12,6 +11,7 @@ import ./clearance { Critical, Factor }
 import ./factors
 import ./name_cells
 import ./profile { Point }
+import ./queries
 import ./rows { Row }
 import ./state { Link }
 import ./textbook { is_first_to_fail, link_clears }
@@ -103,20 +103,11 @@ Filter is http.Query { null_is_none = false }  // An empty value is refused, and
 fn refuse_unknown_filters(request: Request) {
   claim succeeds == has_only_known_filters(request)
 
-  for param in url.parse_query(query_of(request)) {
-    if param.name != "flagged" and param.name != "fades_at" {
-      fail error.with_field(
-        error.bad_request("isn't a known filter", code: "unknown_name"),
-        param.name,
-      )
-    }
-  }
+  queries.refuse_unknown(request, ["flagged", "fades_at"], "isn't a known filter")
 }
 
-fn query_of(request: Request) -> Str { request.target().cut('?').1 else "" }
-
 spec fn has_only_known_filters(request: Request) -> Bool {
-  every param in url.params_of(query_of(request)) {
+  every param in url.params_of(queries.text_of(request)) {
     param.name == "flagged" or param.name == "fades_at"
   }
 }
