@@ -1125,14 +1125,95 @@ test "a plan can be sent back as it came, and later plans are for the new revisi
   })
 }
 
-// Profiles whose answers were worked out apart from this program, from the worst to the best. The
-// columns are the factor and the obstacle, as they're shown.
-table Survey | factor: Str | distance: Str | ground: Str {
-  blocked    | ""          | "20000.00"    | "120.00"
-  marginal   | "10.00"     | "10000.00"    | "86.03"
-  uphill     | "1.13"      | "10000.00"    | "50.00"
-  downhill   | "0.77"      | "30000.00"    | "40.00"
+// Ridge's revision 1, its revision 2 with higher antennas, and its revision 3 with a higher hill.
+const ridge_moments: List<Text> = [
+  "1: -10.27 (50.54, 30.00) (30.00, 50.54) (40.27, 40.27) 0.49",
+  "2: 0.00 (40.27, 40.27) (40.27, 40.27) (40.27, 40.27) 0.49",
+  "3: -20.27 null null (50.27, 50.27) 0.59",
+]
+
+fn ask_of_ridge() -> Reply { ask(1, "k=0.67&max_a_m=55&max_b_m=60") }
+
+fn advice_in(reply: Reply) -> Text {
+  (revision, margin, _) = margin_in(reply)
+  "{revision}: {margin} {plans_in(reply)} " + reply.json_at("k_at_limits")
 }
+
+test "plans that race edits are each wholly for one revision, and never go back" {
+  with_server(() => {
+    add_ridge()
+    seen = simulate(only: [], () => tasks.map_index(3, i => {
+      if i > 0 { return List.filled_by(4, _ => advice_in(ask_of_ridge())) }
+      expect set_antennas(anonymous(), 1, "40.27", "40.27").status() == 200
+      expect advice_in(ask_of_ridge()) == ridge_moments[1]
+      expect put_profile(1, json.encode(samples.ridge(hill: 60))).status() == 200
+      [advice_in(ask_of_ridge())]
+    }))
+
+    expect seen[0] == [ridge_moments[2]]
+    for answers in seen {
+      expect answers.all(answer => ridge_moments.has(answer))
+      expect answers.filter_map(answer => ridge_moments.find(answer)).is_sorted()
+    }
+  })
+}
+
+test "a limit is checked against the revision that's answered for" {
+  with_server(() => {
+    add_ridge()
+    replies = simulate(only: [], () => tasks.map_index(3, i => {
+      if i == 0 { set_antennas(anonymous(), 1, "40", "40") } else { ask(1, "k=0.67&max_a_m=35") }
+    }))
+
+    for reply in replies[1..] {
+      if reply.status() == 200 {
+        expect advice_in(reply) == "1: -10.27 null (30.00, 50.54) (35.00, 45.54) 0.02"
+      } else {
+        expect reply.status() == 400 and reply.text_at("field") == "max_a_m"
+      }
+    }
+  })
+}
+
+test "planners who ask at once each get the answer to their own question" {
+  with_server(() => {
+    add_ridge()
+    queries: List<Text> = ["k=0.67", "k=0.85", "k=0.67&max_a_m=35", "k=0.67&max_b_m=35"]
+    answers = simulate(only: [], () => tasks.map(queries, query => plans_in(ask(1, query))))
+    expect answers == [
+      "(50.54, 30.00) (30.00, 50.54) (40.27, 40.27)",
+      "(30.69, 30.00) (30.00, 30.69) (30.35, 30.35)",
+      "null (30.00, 50.54) (35.00, 45.54)",
+      "(50.54, 30.00) null (45.54, 35.00)",
+    ]
+  })
+}
+
+test "whatever fails while the antennas are set, plans are for the profile that's stored" {
+  with_server(() => {
+    add_ridge()
+    replies = simulate(() => tasks.map_index(2, i => {
+      if i == 0 { set_antennas(anonymous(), 1, "40.27", "40.27") } else { ask_of_ridge() }
+    }))
+
+    stored = if is_stored(1, revision: 1, samples.ridge()) { 0 } else { 1 }
+    if replies[0].end is :status(200) { expect stored == 1 }
+    if replies[1].end is :status(200) { expect ridge_moments[..=stored].has(advice_in(replies[1])) }
+    expect advice_in(ask_of_ridge()) == ridge_moments[stored]
+  })
+}
+
+// Profiles whose answers were worked out apart from this program, from the worst to the best. The
+// columns are the factor, the obstacle, the first point and the margin at 1.00, as they're shown,
+// and then that margin once the antennas are raised to 5,000 m and 6,000 m.
+table Survey | factor: Str | obstacle: Spot         | first: Spot           | margin: Str | raised_margin: Str {
+  blocked    | ""          | ("20000.00", "120.00") | ("5000.00", "10.00")  | "-64.81"    | "5162.39"
+  marginal   | "10.00"     | ("10000.00", "86.03")  | ("10000.00", "86.03") | "-21.19"    | "5198.81"
+  uphill     | "1.13"      | ("10000.00", "50.00")  | ("10000.00", "50.00") | "-2.66"     | "5206.09"
+  downhill   | "0.77"      | ("30000.00", "40.00")  | ("10000.00", "50.00") | "7.34"      | "5258.59"
+}
+
+type Spot = (Str, Str)  // a point's distance and ground
 
 fn Survey.profile_json(self) -> Text {
   json.encode(match self {
@@ -1149,28 +1230,45 @@ data ModelLink {
   name: Text = "ridge",
   revision: Int = 1,
   is_flagged: Bool = false,
+  is_raised: Bool = false,
 }
 
+fn ModelLink.is_blocked(self) -> Bool { @survey is :blocked and not @is_raised }
+
 fn ModelLink.status(self) -> Str {
-  if @survey is :blocked { "obstructed" } else { "clears" }
+  if @is_blocked() { "obstructed" } else { "clears" }
+}
+
+// Raised antennas clear each of these profiles at the bottom of the range.
+fn ModelLink.answer(self) -> (Str, Spot) {
+  if @is_raised { ("0.01", @survey.first) } else { (@survey.factor, @survey.obstacle) }
+}
+
+fn ModelLink.margin(self) -> Str {
+  if @is_raised { @survey.raised_margin } else { @survey.margin }
 }
 
 fn ModelLink.report(self) -> Text {
-  factor = if @survey is :blocked { "null" } else { @survey.factor }
+  (shown, (distance, ground)) = @answer()
+  factor = if @is_blocked() { "null" } else { shown }
   "\{\"id\":{@id},\"name\":\"{@name}\",\"revision\":{@revision},\"flagged\":{@is_flagged},"
     + "\"status\":\"{@status()}\",\"critical_k\":{factor},"
-    + "\"obstacle\":\{\"distance_m\":{@survey.distance},\"ground_m\":{@survey.ground}}}"
+    + "\"obstacle\":\{\"distance_m\":{distance},\"ground_m\":{ground}}}"
 }
 
 fn ModelLink.row(self) -> Text {
-  "{@id},{@name},{@revision},{@is_flagged},40000.00,6000.000,{@status()},{@survey.factor},"
-    + "{@survey.distance},{@survey.ground}"
+  (factor, (distance, ground)) = @answer()
+  "{@id},{@name},{@revision},{@is_flagged},40000.00,6000.000,{@status()},{factor},"
+    + "{distance},{ground}"
 }
 
 // Expects the list and the spreadsheet to have just the links that `is_wanted`, worst first.
 fn expect_listed(query: Str, model: [ModelLink], is_wanted: fn(ModelLink) -> Bool) {
-  wanted =
-    Survey.all.flat_map(survey => model.filter(link => link.survey == survey and is_wanted(link)))
+  unraised = Survey.all.flat_map(survey => {
+    model.filter(link => link.survey == survey and not link.is_raised)
+  })
+
+  wanted = (unraised + model.filter(link => link.is_raised)).filter(link => is_wanted(link))
   reports = wanted.map(link => link.report()).join(",")
   expect anonymous().get("/links{query}").json_at("links") == "[{reports}]"
   expect downloaded(query).map(row => row.join(",")) == wanted.map(link => link.row())
@@ -1205,6 +1303,7 @@ fn Named.matches(self, present: Int) -> Bool {
 type Action =
   | add(Survey)
   | resurvey(SmallId, Named, Survey)
+  | raise_antennas(SmallId, Named)
   | flag(SmallId, Named, Bool)
   | rename(SmallId, Named)
   | remove(SmallId, Named)
@@ -1232,6 +1331,14 @@ test "the server agrees with a plain list of links" (
           reply = named.client().put("/links/{id}/profile", survey.profile_json())
           if expect_outcome(model, id, named, reply, 200) is some(at) {
             model[at].survey = survey
+            model[at].is_raised = false
+            model[at].revision += 1
+          }
+        }
+        :raise_antennas(id, named) => {
+          reply = set_antennas(named.client(), id, "5000", "6000")
+          if expect_outcome(model, id, named, reply, 200) is some(at) {
+            model[at].is_raised = true
             model[at].revision += 1
           }
         }
@@ -1256,11 +1363,16 @@ test "the server agrees with a plain list of links" (
         }
       }
 
-      for link in model { expect report(link.id).body == link.report() }
+      for link in model {
+        (revision, margin, _) = margin_in(ask(link.id, "k=1"))
+        expect revision == link.revision and margin == link.margin()
+        expect report(link.id).body == link.report()
+      }
+
       expect_listed("", model, _ => true)
       expect_listed("?flagged=true", model, link => link.is_flagged)
       expect_listed("?flagged=false&fades_at=1.13", model, link => {
-        not link.is_flagged and link.survey is :blocked | :marginal
+        not link.is_flagged and not link.is_raised and link.survey is :blocked | :marginal
       })
     }
   })
