@@ -26,6 +26,8 @@ data Details is Json { profile: Profile }
 data Saved is Json { id: Int }
 data Report is Json { revision: Int, critical_k: F64 }
 data Register is Json { links: List<Report> }
+data Antennas is Json { antenna_a_m: F64, antenna_b_m: F64 }
+data Advice is Json { margin_m: F64, raise_a: Antennas, raise_b: Antennas, raise_both: Antennas }
 
 // A 40 km link over the sea, with a point every 2 m and a hill halfway along.
 fn profile_of(point_count: Int, hill: F64) -> Profile {
@@ -75,6 +77,33 @@ fn check_racing_surveys(api: web.Client) {
   }
 }
 
+// Only the last point is in the way, so each height that's tried has to look at every point.
+fn check_plans(api: web.Client) {
+  var profile = profile_of(max_points, hill: 0)
+  profile.points[max_points - 1].ground_m = 900
+  if status_of(api, "PUT", "/links/3/profile", json.encode(profile)) != 200 {
+    panic("the edit was refused")
+  }
+
+  started = Clock.monotonic()
+  advice = api.get_json<Advice>("/links/3/antenna-plans?k=0.67")
+  if Clock.monotonic() - started > 2s { panic("the plans took over two seconds") }
+  expected = Advice {
+    margin_m: -846.77,
+    raise_a: Antennas { antenna_a_m: 3_416.37, antenna_b_m: 30 },
+    raise_b: Antennas { antenna_a_m: 30, antenna_b_m: 1_159.09 },
+    raise_both: Antennas { antenna_a_m: 876.77, antenna_b_m: 876.77 },
+  }
+
+  if advice != expected { panic("the plans are wrong") }
+  check_body_limit(api, "PUT", "/links/3/antennas", json.encode(advice.raise_b), accepted: 200)
+  profile.tower_b.antenna_m = advice.raise_b.antenna_b_m
+  if api.get_json<Details>("/links/3").profile != profile { panic("more than an antenna changed") }
+  if api.get_json<Report>("/links/3/critical-k").critical_k != 0.67 {
+    panic("the link still fades")
+  }
+}
+
 fn time_list(api: web.Client, worst: Report) -> Duration {
   started = Clock.monotonic()
   links = api.get_json<Register>("/links").links
@@ -113,6 +142,7 @@ fn main() {
   if rows != link_count + 1 { panic("the spreadsheet is incomplete") }
 
   check_racing_surveys(api)
+  check_plans(api)
   check_body_limit(api, "POST", "/links", new_link, accepted: 201)
   surveyed = json.encode(profile_of(max_points, hill: 63))
   check_body_limit(api, "PUT", "/links/1/profile", surveyed, accepted: 200)
