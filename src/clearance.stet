@@ -50,7 +50,7 @@ fn has_margin(profile: Profile, point: Point, k: Trial, margin: Margin) -> Bool 
   proved require point.distance_m < profile.length_m
   claim result == keeps_margin(profile, point, k.units, margin.units)
 
-  proof without_fractions(profile, point, k.units)
+  proof without_fractions(profile, point, k.units, margin.units)
   length = profile.length_m.units
   (d1, d2) = (point.distance_m.units, length - point.distance_m.units)
 
@@ -60,19 +60,38 @@ fn has_margin(profile: Profile, point: Point, k: Trial, margin: Margin) -> Bool 
   ground = (point.ground_m.units + margin.units) * length * scale
   bulge = 50 * i128(d1 * d2) * length
   gap = beam - ground - bulge
+  prove gap == slack_of(profile, point, margin.units) * scale - 50 * span_of(profile, point)
   if gap < 0 { return false }
 
   // This is gap ≥ 3/5 × radius, squared, with its denominators multiplied out.
   hertz = profile.frequency_mhz.units * 1_000
-  available = Integer.from_i128(gap).mul(Integer.from_i128(gap)).mul_int(25 * hertz)
   zone = i128(d1 * d2) * length * (9 * light_cm_per_second)
-  needed = Integer.from_i128(zone).mul(Integer.from_i128(scale * scale))
+  proof decided_by(profile, point, k.units, margin.units, gap, 25 * hertz, zone, scale * scale)
+  covers_zone(gap, 25 * hertz, zone, scale * scale)
+}
+
+// These products outgrow an i128.
+fn covers_zone(gap: i128, weight: Int, zone: i128, scale_squared: i128) -> Bool {
+  claim result == (gap * gap * weight >= zone * scale_squared)
+
+  available = Integer.from_i128(gap).mul(Integer.from_i128(gap)).mul_int(weight)
+  needed = Integer.from_i128(zone).mul(Integer.from_i128(scale_squared))
   available.compare(needed) >= 0
 }
 
 // Of the points that don't have this margin, returns the nearest to tower A.
 pub fn first_short_of(profile: Profile, k: Factor, margin: Margin) -> Point? {
-  for point in profile.points {
+  claim never panics except ["deep recursion"]
+  claim (result is none) == textbook.link_keeps_margin(profile, k.units, margin.units)
+  claim if result is some(short) {
+    textbook.is_first_short(profile, short, k.units, margin.units)
+  }
+
+  for at, point in profile.points {
+    invariant every i in 0..at {
+      keeps_margin(profile, profile.points[i], k.units, margin.units)
+    }
+
     if not has_margin(profile, point, k, margin) { return point }
   }
 
@@ -163,5 +182,5 @@ pub proof fn never_through_a_hill(profile: Profile, point: Point) {
         + (b.ground_m.units + b.antenna_m.units) * d1
   }
 
-  if critical(profile).factor is some(k) { without_fractions(profile, point, k.units) }
+  if critical(profile).factor is some(k) { without_fractions(profile, point, k.units, 0) }
 }

@@ -93,6 +93,23 @@ fn replace_profile(_: Anyone<NoLimit>, request: Request, id: Int, surveyed: Prof
 fn set_antennas(_: Anyone<NoLimit>, request: Request, id: Int, antennas: Antennas) -> Response {
   condition = if_match.condition_of(request)
   database.write(request, rules.no_caller(), (state, _) => {
+    // If the link is at a revision that's allowed, it gets these heights and the next revision. Its
+    // terrain stays as it is in this same write, and nothing else changes.
+    claim state.links.differs_only_at(old state.links, id)
+    claim if (old state).links.row(id) is some(was) and condition.allows(was.revision) {
+      succeeds
+        and state.links.row(id) is some(now)
+        and now.profile.tower_a.antenna_m == antennas.antenna_a_m
+        and now.profile.tower_b.antenna_m == antennas.antenna_b_m
+        and now.profile.has_terrain_of(was.profile)
+        and now.revision == was.revision + 1
+        and (now.name, now.is_flagged) == (was.name, was.is_flagged)
+    } else {
+      fails
+    }
+
+    claim if fails { state.links.row(id) == (old state).links.row(id) }
+
     revise(edit state, id, condition, present => present.with_antennas(antennas))
   })
 }

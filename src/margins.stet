@@ -2,15 +2,49 @@
 import ./bisect
 import ./clearance { Factor, Margin, first_short_of, highest_margin, lowest_margin }
 import ./profile { Meters, Point, Profile }
+import ./textbook { is_first_short, keeps_margin, link_keeps_margin }
 
 // The least of the points' margins, rounded down, and the nearest point to tower A that has it.
 pub data Tightest { margin: Margin, point: Point }
 
+// Every point has the margin, and `point` is the nearest that doesn't have a centimeter more.
+pub spec fn Tightest.is_right_for(self, profile: Profile, k: Factor) -> Bool {
+  link_keeps_margin(profile, k.units, @margin.units)
+    and is_first_short(profile, @point, k.units, @margin.units + 1)
+}
+
 pub fn tightest(profile: Profile, k: Factor) -> Tightest {
+  claim never panics except ["deep recursion"]
+  claim result.is_right_for(profile, k)
+
+  prove every point in profile.points {
+    keeps_margin(profile, point, k.units, lowest_margin.units)
+      and not keeps_margin(profile, point, k.units, highest_margin.units)
+  } by {
+    clearance.margin_is_in_range(profile, point, k)
+  }
+
   too_much = Meters.units(bisect.first_true(lowest_margin.units, highest_margin.units, cm => {
     first_short_of(profile, k, Meters.units(cm)) is not none
   }))
 
+  // The search stopped a centimeter above a margin that every point has.
+  prove link_keeps_margin(profile, k.units, too_much.units - 1)
   point = first_short_of(profile, k, too_much) else panic("no point has the highest margin")
   Tightest { margin: too_much - 0.01, point }
+}
+
+// A margin is negative just when the register says that the link fades at that factor.
+pub proof fn negative_just_when_fading(profile: Profile, k: Factor) {
+  claim (tightest(profile, k).margin < 0) == clearance.critical(profile).fades_at(k)
+
+  found = tightest(profile, k)
+  clearance.fades_just_when_blocked(profile, clearance.critical(profile), k)
+  if found.margin < 0 {
+    clearance.keeps_less_margin(profile, profile, found.point, k.units, 0, found.margin.units + 1)
+  } else {
+    prove every point in profile.points { keeps_margin(profile, point, k.units, 0) } by {
+      clearance.keeps_less_margin(profile, profile, point, k.units, found.margin.units, 0)
+    }
+  }
 }

@@ -2,14 +2,47 @@
 import ./bisect
 import ./clearance { Factor }
 import ./profile { Antennas, Meters, Profile }
+import ./textbook { keeps_clearance, link_clears }
+
+spec fn would_clear(profile: Profile, k: Factor, antennas: Antennas) -> Bool {
+  opaque
+  link_clears(profile.with_antennas(antennas), k.units)
+}
+
+// Whether the link fails at `k` with all antennas that are no higher than these, in centimeters.
+spec fn fails_up_to(profile: Profile, k: Factor, top_a: Int, top_b: Int) -> Bool {
+  opaque
+  every tried: Antennas {
+    if tried.antenna_a_m.units <= top_a and tried.antenna_b_m.units <= top_b {
+      not would_clear(profile, k, tried)
+    }
+  }
+}
+
+// The plan raises both antennas alike, each as far as its limit. It clears the link, and no smaller
+// rise does. There's no plan only if no heights within the limits would do.
+spec fn is_lowest(plan: Antennas?, profile: Profile, k: Factor, max_a: Int, max_b: Int) -> Bool {
+  found = plan else return fails_up_to(profile, k, max_a, max_b)
+  (a, b) = (profile.tower_a.antenna_m.units, profile.tower_b.antenna_m.units)
+  (new_a, new_b) = (found.antenna_a_m.units, found.antenna_b_m.units)
+  rise = max(new_a - a, new_b - b)
+  a <= new_a <= max_a
+    and b <= new_b <= max_b
+    and (new_a == a + rise or new_a == max_a)
+    and (new_b == b + rise or new_b == max_b)
+    and would_clear(profile, k, found)
+    and (rise == 0 or fails_up_to(profile, k, min(a + rise - 1, max_a), min(b + rise - 1, max_b)))
+}
 
 // Raises both antennas by the same, fewest centimeters that clear the link, except that each stops
 // at its limit. An antenna whose limit is its present height therefore stays where it is.
 fn lowest_within(profile: Profile, k: Factor, limits: Antennas) -> Antennas? {
-  require profile.antennas().are_within(limits)
+  proved require profile.antennas().are_within(limits)
+  claim is_lowest(result, profile, k, limits.antenna_a_m.units, limits.antenna_b_m.units)
 
   present = profile.antennas()
   if clears_with(profile, k, present) { return present }
+  proof lower_antennas_fail(profile, k, limits)
   if not clears_with(profile, k, limits) { return none }
 
   to_limits =
@@ -18,10 +51,13 @@ fn lowest_within(profile: Profile, k: Factor, limits: Antennas) -> Antennas? {
     clears_with(profile, k, raised(present, cm, limits))
   })
 
+  proof first_rise_is_lowest(profile, k, limits, rise)
   raised(present, rise, limits)
 }
 
 fn clears_with(profile: Profile, k: Factor, antennas: Antennas) -> Bool {
+  claim result == would_clear(profile, k, antennas)
+
   clearance.first_short_of(profile.with_antennas(antennas), k, margin: 0) is none
 }
 
@@ -36,8 +72,16 @@ fn raised(antennas: Antennas, centimeters: Int, limits: Antennas) -> Antennas {
 // A plan is none if it can't clear the link within the limits.
 pub data Plans { raise_a: Antennas?, raise_b: Antennas?, raise_both: Antennas? }
 
+// A plan for one antenna is one in which the other can't rise at all.
+pub spec fn Plans.are_right_for(self, profile: Profile, k: Factor, max_a: Int, max_b: Int) -> Bool {
+  is_lowest(@raise_a, profile, k, max_a, profile.tower_b.antenna_m.units)
+    and is_lowest(@raise_b, profile, k, profile.tower_a.antenna_m.units, max_b)
+    and is_lowest(@raise_both, profile, k, max_a, max_b)
+}
+
 pub fn of(profile: Profile, k: Factor, limits: Antennas) -> Plans {
-  require profile.antennas().are_within(limits)
+  proved require profile.antennas().are_within(limits)
+  claim result.are_right_for(profile, k, limits.antenna_a_m.units, limits.antenna_b_m.units)
 
   Plans {
     raise_a: lowest_within(profile, k, Antennas {
@@ -50,4 +94,49 @@ pub fn of(profile: Profile, k: Factor, limits: Antennas) -> Plans {
     }),
     raise_both: lowest_within(profile, k, limits),
   }
+}
+
+// If a rise clears the link and a centimeter less doesn't, no smaller one does.
+proof fn first_rise_is_lowest(profile: Profile, k: Factor, limits: Antennas, rise: Int) {
+  spec (a, b) = (profile.tower_a.antenna_m.units, profile.tower_b.antenna_m.units)
+  spec (max_a, max_b) = (limits.antenna_a_m.units, limits.antenna_b_m.units)
+
+  require a <= max_a, b <= max_b, 0 < rise <= max(max_a - a, max_b - b)
+  require would_clear(profile, k, raised(profile.antennas(), rise, limits))
+  require not would_clear(profile, k, raised(profile.antennas(), rise - 1, limits))
+
+  claim is_lowest(raised(profile.antennas(), rise, limits), profile, k, max_a, max_b)
+
+  less = raised(profile.antennas(), rise - 1, limits)
+  lower_antennas_fail(profile, k, less)
+  prove fails_up_to(profile, k, min(a + rise - 1, max_a), min(b + rise - 1, max_b))
+}
+
+// Lowering an antenna never clears a link.
+proof fn lower_antennas_fail(profile: Profile, k: Factor, top: Antennas) {
+  claim if not would_clear(profile, k, top) {
+    fails_up_to(profile, k, top.antenna_a_m.units, top.antenna_b_m.units)
+  }
+
+  high = profile.with_antennas(top)
+  prove every tried: Antennas {
+    if tried.are_within(top) and would_clear(profile, k, tried) { would_clear(profile, k, top) }
+  } by {
+    prove every point in profile.points { keeps_clearance(high, point, k.units) } by {
+      clearance.keeps_less_margin(profile.with_antennas(tried), high, point, k.units, 0, 0)
+    }
+  }
+}
+
+// A planner who sets a plan is never told afterward that the link still fades at that factor.
+pub proof fn no_fading_once_set(profile: Profile, k: Factor, limits: Antennas, plan: Antennas) {
+  require profile.antennas().are_within(limits)
+
+  spec found = of(profile, k, limits)
+  claim if found.raise_a == plan or found.raise_b == plan or found.raise_both == plan {
+    not clearance.critical(profile.with_antennas(plan)).fades_at(k)
+  }
+
+  edited = profile.with_antennas(plan)
+  clearance.fades_just_when_blocked(edited, clearance.critical(edited), k)
 }

@@ -42,7 +42,18 @@ pub fn Profile.antennas(self) -> Antennas {
   Antennas { antenna_a_m: @tower_a.antenna_m, antenna_b_m: @tower_b.antenna_m }
 }
 
+// Whether the two are the same in everything but their antennas' heights.
+pub spec fn Profile.has_terrain_of(self, other: Profile) -> Bool {
+  (@length_m, @frequency_mhz) == (other.length_m, other.frequency_mhz)
+    and (@tower_a.ground_m, @tower_b.ground_m) == (other.tower_a.ground_m, other.tower_b.ground_m)
+    and @points == other.points
+}
+
 pub fn Profile.with_antennas(self, antennas: Antennas) -> Profile {
+  claim result.has_terrain_of(self)
+  claim result.tower_a.antenna_m == antennas.antenna_a_m
+  claim result.tower_b.antenna_m == antennas.antenna_b_m
+
   Profile {
     ..self,
     tower_a: Tower { ..@tower_a, antenna_m: antennas.antenna_a_m },

@@ -31,6 +31,7 @@ pub spec fn radius_squared(profile: Profile, point: Point) -> Fraction {
 // Whether the point leaves 60% of the zone clear, with these centimeters to spare. At a factor of 0
 // the bulge has no bound, so nothing is clear.
 pub spec fn keeps_margin(profile: Profile, point: Point, hundredths: Int, spare: Int) -> Bool {
+  opaque
   if hundredths <= 0 { return false }
   (room, share) = (headroom(profile, point, hundredths).minus(meters(spare)), ratio(60, 100))
   room.is_at_least(whole(0))
@@ -56,4 +57,17 @@ pub spec fn is_clear_before(profile: Profile, obstacle: Point, hundredths: Int) 
   every point in profile.points {
     if point.distance_m < obstacle.distance_m { keeps_clearance(profile, point, hundredths) }
   }
+}
+
+pub spec fn link_keeps_margin(profile: Profile, hundredths: Int, spare: Int) -> Bool {
+  every point in profile.points { keeps_margin(profile, point, hundredths, spare) }
+}
+
+// Of the points that don't have these centimeters to spare, `short` is the nearest to tower A.
+pub spec fn is_first_short(profile: Profile, short: Point, hundredths: Int, spare: Int) -> Bool {
+  profile.points.has(short)
+    and not keeps_margin(profile, short, hundredths, spare)
+    and every point in profile.points {
+      if point.distance_m < short.distance_m { keeps_margin(profile, point, hundredths, spare) }
+    }
 }

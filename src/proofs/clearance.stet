@@ -7,10 +7,10 @@ spec fn fits(slack: Int, bulge: Int, weight: Int, zone: Int, k: Int) -> Bool {
   gap >= 0 and gap * gap * weight >= zone * (k * k)
 }
 
-spec fn slack_of(profile: Profile, point: Point) -> Int {
+spec fn slack_of(profile: Profile, point: Point, spare: Int) -> Int {
   (length, d1) = (profile.length_m.units, point.distance_m.units)
   beam = top_cm(profile.tower_a) * (length - d1) + top_cm(profile.tower_b) * d1
-  beam - point.ground_m.units * length
+  beam - (point.ground_m.units + spare) * length
 }
 
 spec fn span_of(profile: Profile, point: Point) -> Int {
@@ -18,10 +18,10 @@ spec fn span_of(profile: Profile, point: Point) -> Int {
   d1 * (length - d1) * length
 }
 
-spec fn point_fits(profile: Profile, point: Point, hundredths: Int) -> Bool {
+spec fn point_fits(profile: Profile, point: Point, hundredths: Int, spare: Int) -> Bool {
   span = span_of(profile, point)
   fits(
-    slack_of(profile, point),
+    slack_of(profile, point, spare),
     50 * span,
     25_000 * profile.frequency_mhz.units,
     9 * light_cm_per_second * span,
@@ -30,16 +30,17 @@ spec fn point_fits(profile: Profile, point: Point, hundredths: Int) -> Bool {
 }
 
 // Multiplying out the textbook's denominators gives the rule in whole numbers.
-proof fn without_fractions(profile: Profile, point: Point, hundredths: Int) {
+proof fn without_fractions(profile: Profile, point: Point, hundredths: Int, spare: Int) {
   require point.distance_m < profile.length_m, hundredths >= 0
   claim span_of(profile, point) > 0
-  claim keeps_clearance(profile, point, hundredths) == point_fits(profile, point, hundredths)
+  claim keeps_margin(profile, point, hundredths, spare)
+    == point_fits(profile, point, hundredths, spare)
 
   (length, span) = (profile.length_m.units, span_of(profile, point))
   scale = hundredths * earth_radius_cm
-  gap = slack_of(profile, point) * scale - 50 * span
-  room = textbook.headroom(profile, point, hundredths)
-  prove room.numerator == 200_000_000 * gap
+  gap = slack_of(profile, point, spare) * scale - 50 * span
+  room = textbook.headroom(profile, point, hundredths).minus(ratio(spare, 100))
+  prove room.numerator == 20_000_000_000 * gap
   (kilohertz, d1) = (profile.frequency_mhz.units, point.distance_m.units)
   radius = textbook.radius_squared(profile, point)
   cancel_length(room, radius, gap, scale, d1 * (length - d1), kilohertz, length)
@@ -55,7 +56,8 @@ proof fn cancel_length(
   length: Int,
 ) {
   require length > 0
-  require room.numerator == 200_000_000 * gap, room.denominator == 20_000_000_000 * length * scale
+  require room.numerator == 20_000_000_000 * gap
+  require room.denominator == 2_000_000_000_000 * length * scale
   require radius.numerator == 1_000 * light_cm_per_second * spread
   require radius.denominator == 10_000_000_000 * kilohertz * length
 
@@ -66,6 +68,27 @@ proof fn cancel_length(
 
   // Cross-multiplied, the two sides are these, each times `length` and the same constant.
   scaling_keeps_order(available, needed, length)
+}
+
+// Once there's a gap under the beam, the rule is one comparison of these four numbers.
+proof fn decided_by(
+  profile: Profile,
+  point: Point,
+  hundredths: Int,
+  spare: Int,
+  gap: Int,
+  weight: Int,
+  zone: Int,
+  scale_squared: Int,
+) {
+  spec (span, scale) = (span_of(profile, point), hundredths * earth_radius_cm)
+
+  require gap >= 0, gap == slack_of(profile, point, spare) * scale - 50 * span
+  require weight == 25_000 * profile.frequency_mhz.units, zone == 9 * light_cm_per_second * span
+  require scale_squared == scale * scale
+
+  claim point_fits(profile, point, hundredths, spare)
+    == (gap * gap * weight >= zone * scale_squared)
 }
 
 proof fn still_fits(slack: Int, bulge: Int, weight: Int, zone: Int, low: Int, high: Int) {
@@ -89,12 +112,12 @@ proof fn stays_clear(profile: Profile, point: Point, low: Int, high: Int) {
   require point.distance_m < profile.length_m, 0 <= low <= high
   claim if keeps_clearance(profile, point, low) { keeps_clearance(profile, point, high) }
 
-  without_fractions(profile, point, low)
-  without_fractions(profile, point, high)
+  without_fractions(profile, point, low, 0)
+  without_fractions(profile, point, high, 0)
   span = span_of(profile, point)
-  if point_fits(profile, point, low) {
+  if point_fits(profile, point, low, 0) {
     still_fits(
-      slack_of(profile, point),
+      slack_of(profile, point, 0),
       50 * span,
       25_000 * profile.frequency_mhz.units,
       9 * light_cm_per_second * span,
@@ -102,6 +125,88 @@ proof fn stays_clear(profile: Profile, point: Point, low: Int, high: Int) {
       high * earth_radius_cm,
     )
   }
+}
+
+proof fn fits_with_more_slack(less: Int, more: Int, bulge: Int, weight: Int, zone: Int, k: Int) {
+  require less <= more, weight > 0, k >= 0
+  claim if fits(less, bulge, weight, zone, k) { fits(more, bulge, weight, zone, k) }
+
+  (small, large) = (less * k - bulge, more * k - bulge)
+  mul_monotonic(less, more, k)
+  if small >= 0 {
+    product_grows(small, small, large, large)
+    mul_monotonic(small * small, large * large, weight)
+  }
+}
+
+// A point that has a margin still has it under higher antennas, and has every smaller one.
+pub proof fn keeps_less_margin(
+  low: Profile,
+  high: Profile,
+  point: Point,
+  hundredths: Int,
+  more: Int,
+  less: Int,
+) {
+  require point.distance_m < low.length_m, hundredths >= 0, less <= more, high.has_terrain_of(low)
+  require low.tower_a.antenna_m <= high.tower_a.antenna_m
+  require low.tower_b.antenna_m <= high.tower_b.antenna_m
+  claim if keeps_margin(low, point, hundredths, more) {
+    keeps_margin(high, point, hundredths, less)
+  }
+
+  without_fractions(low, point, hundredths, more)
+  without_fractions(high, point, hundredths, less)
+  (length, d1, span) = (low.length_m.units, point.distance_m.units, span_of(low, point))
+  mul_monotonic(top_cm(low.tower_a), top_cm(high.tower_a), length - d1)
+  mul_monotonic(top_cm(low.tower_b), top_cm(high.tower_b), d1)
+  mul_monotonic(less, more, length)
+  fits_with_more_slack(
+    slack_of(low, point, more),
+    slack_of(high, point, less),
+    50 * span,
+    25_000 * low.frequency_mhz.units,
+    9 * light_cm_per_second * span,
+    hundredths * earth_radius_cm,
+  )
+}
+
+// Every point has the lowest margin, and none has the highest.
+pub proof fn margin_is_in_range(profile: Profile, point: Point, k: Factor) {
+  require point.distance_m < profile.length_m
+  claim keeps_margin(profile, point, k.units, lowest_margin.units)
+  claim not keeps_margin(profile, point, k.units, highest_margin.units)
+
+  without_fractions(profile, point, k.units, lowest_margin.units)
+  without_fractions(profile, point, k.units, highest_margin.units)
+  (length, d1) = (profile.length_m.units, point.distance_m.units)
+  (span, scale) = (span_of(profile, point), k.units * earth_radius_cm)
+  prove slack_of(profile, point, highest_margin.units) <= 0
+  mul_monotonic(slack_of(profile, point, highest_margin.units), 0, scale)
+
+  slack = slack_of(profile, point, lowest_margin.units)
+  prove slack >= 298_000_000 * length
+  prove 4 * (d1 * (length - d1)) <= length * length
+  product_grows(length, length, 100_000_000, 100_000_000)
+  mul_monotonic(d1 * (length - d1), 2_500_000_000_000_000, length)
+  product_grows(d1, length - d1, 100_000_000, length)
+  mul_monotonic(d1 * (length - d1), 100_000_000 * length, length)
+  ample_slack_fits(slack, span, 25_000 * profile.frequency_mhz.units, length, scale)
+}
+
+// The bulge takes under 1,980 km of this slack, and the 1,000 km that are left hold any zone.
+proof fn ample_slack_fits(slack: Int, span: Int, weight: Int, length: Int, scale: Int) {
+  require length > 0, scale >= earth_radius_cm, weight >= 25_000_000, slack >= 298_000_000 * length
+  require span <= 2_500_000_000_000_000 * length, span <= 100_000_000 * (length * length)
+  claim fits(slack, 50 * span, weight, 9 * light_cm_per_second * span, scale)
+
+  (gap, left) = (slack * scale - 50 * span, 100_000_000 * length * scale)
+  mul_monotonic(298_000_000 * length, slack, scale)
+  mul_monotonic(earth_radius_cm, scale, length)
+  prove gap >= left
+  product_grows(left, left, gap, gap)
+  product_grows(left * left, 25_000_000, gap * gap, weight)
+  mul_monotonic(span, 100_000_000 * (length * length), scale * scale)
 }
 
 // Distances increase, so the points that are nearer than the one at `at` come before it in the
