@@ -60,7 +60,6 @@ fn has_margin(profile: Profile, point: Point, k: Trial, margin: Margin) -> Bool 
   ground = (point.ground_m.units + margin.units) * length * scale
   bulge = 50 * i128(d1 * d2) * length
   gap = beam - ground - bulge
-  prove gap == slack_of(profile, point, margin.units) * scale - 50 * span_of(profile, point)
   if gap < 0 { return false }
 
   // This is gap ≥ 3/5 × radius, squared, with its denominators multiplied out.
@@ -87,11 +86,7 @@ pub fn first_short_of(profile: Profile, k: Factor, margin: Margin) -> Point? {
     textbook.is_first_short(profile, short, k.units, margin.units)
   }
 
-  for at, point in profile.points {
-    invariant every i in 0..at {
-      keeps_margin(profile, profile.points[i], k.units, margin.units)
-    }
-
+  for point in profile.points {
     if not has_margin(profile, point, k, margin) { return point }
   }
 
@@ -162,7 +157,7 @@ pub proof fn fades_just_when_blocked(profile: Profile, found: Critical, k: Facto
     } else {
       // Each point is clear at the critical factor, and so above it.
       prove every point in profile.points { keeps_clearance(profile, point, k.units) } by {
-        stays_clear(profile, point, needed.units, k.units)
+        stays_clear(profile, point, needed.units, k.units)  // A larger factor flattens the earth.
       }
     }
   } else {

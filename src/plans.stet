@@ -109,7 +109,6 @@ proof fn first_rise_is_lowest(profile: Profile, k: Factor, limits: Antennas, ris
 
   less = raised(profile.antennas(), rise - 1, limits)
   lower_antennas_fail(profile, k, less)
-  prove fails_up_to(profile, k, min(a + rise - 1, max_a), min(b + rise - 1, max_b))
 }
 
 // Lowering an antenna never clears a link.

@@ -130,13 +130,6 @@ proof fn stays_clear(profile: Profile, point: Point, low: Int, high: Int) {
 proof fn fits_with_more_slack(less: Int, more: Int, bulge: Int, weight: Int, zone: Int, k: Int) {
   require less <= more, weight > 0, k >= 0
   claim if fits(less, bulge, weight, zone, k) { fits(more, bulge, weight, zone, k) }
-
-  (small, large) = (less * k - bulge, more * k - bulge)
-  mul_monotonic(less, more, k)
-  if small >= 0 {
-    product_grows(small, small, large, large)
-    mul_monotonic(small * small, large * large, weight)
-  }
 }
 
 // A point that has a margin still has it under higher antennas, and has every smaller one.
@@ -158,9 +151,11 @@ pub proof fn keeps_less_margin(
   without_fractions(low, point, hundredths, more)
   without_fractions(high, point, hundredths, less)
   (length, d1, span) = (low.length_m.units, point.distance_m.units, span_of(low, point))
-  mul_monotonic(top_cm(low.tower_a), top_cm(high.tower_a), length - d1)
-  mul_monotonic(top_cm(low.tower_b), top_cm(high.tower_b), d1)
-  mul_monotonic(less, more, length)
+
+  // Each of the three changes adds slack under the beam.
+  mul_monotonic(top_cm(low.tower_a), top_cm(high.tower_a), length - d1)  // a higher A
+  mul_monotonic(top_cm(low.tower_b), top_cm(high.tower_b), d1)           // a higher B
+  mul_monotonic(less, more, length)                                      // less to spare
   fits_with_more_slack(
     slack_of(low, point, more),
     slack_of(high, point, less),
@@ -185,12 +180,9 @@ pub proof fn margin_is_in_range(profile: Profile, point: Point, k: Factor) {
   mul_monotonic(slack_of(profile, point, highest_margin.units), 0, scale)
 
   slack = slack_of(profile, point, lowest_margin.units)
-  prove slack >= 298_000_000 * length
-  prove 4 * (d1 * (length - d1)) <= length * length
-  product_grows(length, length, 100_000_000, 100_000_000)
+
+  // The bulge is greatest halfway along the longest link.
   mul_monotonic(d1 * (length - d1), 2_500_000_000_000_000, length)
-  product_grows(d1, length - d1, 100_000_000, length)
-  mul_monotonic(d1 * (length - d1), 100_000_000 * length, length)
   ample_slack_fits(slack, span, 25_000 * profile.frequency_mhz.units, length, scale)
 }
 
@@ -201,10 +193,7 @@ proof fn ample_slack_fits(slack: Int, span: Int, weight: Int, length: Int, scale
   claim fits(slack, 50 * span, weight, 9 * light_cm_per_second * span, scale)
 
   (gap, left) = (slack * scale - 50 * span, 100_000_000 * length * scale)
-  mul_monotonic(298_000_000 * length, slack, scale)
-  mul_monotonic(earth_radius_cm, scale, length)
   prove gap >= left
-  product_grows(left, left, gap, gap)
   product_grows(left * left, 25_000_000, gap * gap, weight)
   mul_monotonic(span, 100_000_000 * (length * length), scale * scale)
 }
