@@ -30,17 +30,32 @@ Find the links that fade when k falls to 0.67, flag one, and download the regist
     curl -X PATCH 127.0.0.1:8080/links/1 --json '{"flagged": true}'
     curl 127.0.0.1:8080/links.csv
 
-Send a new survey. `If-Match` names the revision that you read, so if someone else has replaced the profile since, you get 412 and nothing changes:
+Ask how high the antennas must be to clear at 0.67, if tower A can bear 35 m and tower B 60 m. The limits are optional, and asking changes nothing:
 
-    curl -X PUT 127.0.0.1:8080/links/1/profile -H 'If-Match: "1"' --json '{
+    curl '127.0.0.1:8080/links/1/antenna-plans?k=0.67&max_a_m=35&max_b_m=60'
+
+    {"id":1,"name":"Ridge","revision":1,"k":0.67,"margin_m":-10.27,"tightest":{"distance_m":20000.00,"ground_m":50.00},
+     "raise_a":null,"raise_b":{"antenna_a_m":30.00,"antenna_b_m":50.54},"raise_both":{"antenna_a_m":35.00,"antenna_b_m":45.54},"k_at_limits":0.59}
+
+- `margin_m` is the least room that any point leaves beyond 60% of the zone with the present antennas, rounded down to the centimeter. `tightest` is the nearest point to tower A that has that margin.
+- `raise_a` and `raise_b` raise one antenna by the fewest centimeters that clear the link. `raise_both` raises both alike, except that one stops at its limit while the other goes on. They give heights and not rises, and never lower an antenna. A plan that can't clear the link within the limits is `null`.
+- `k_at_limits` is the critical factor with both antennas at their limits, or `null` if the link would still be obstructed.
+
+Set the antennas to one of those plans. That makes revision 2, whose factor is 0.67:
+
+    curl -X PUT 127.0.0.1:8080/links/1/antennas -H 'If-Match: "1"' --json '{"antenna_a_m": 35, "antenna_b_m": 45.54}'
+
+Send a new survey, which replaces the antennas too. `If-Match` names the revision that you read, so if someone else has replaced the profile since, you get 412 and nothing changes:
+
+    curl -X PUT 127.0.0.1:8080/links/1/profile -H 'If-Match: "2"' --json '{
       "length_m": 40000, "frequency_mhz": 6000,
       "tower_a": {"ground_m": 70, "antenna_m": 30},
       "tower_b": {"ground_m": 70, "antenna_m": 30},
       "points": [{"distance_m": 5000, "ground_m": 10}, {"distance_m": 20000, "ground_m": 60}]}'
 
-That makes revision 2, so sending it again gives:
+That makes revision 3, so sending it again gives:
 
-    {"error":"bad_condition","message":"If-Match doesn't match the link, which is at revision 2"}
+    {"error":"bad_condition","message":"If-Match doesn't match the link, which is at revision 3"}
 
 `PATCH` and `DELETE` heed `If-Match` too. Without it, the later edit wins.
 
@@ -49,9 +64,11 @@ That makes revision 2, so sending it again gives:
 | `POST /links` | Adds a link, from its `name` and `profile` |
 | `GET /links/:id` | Shows a link and its profile |
 | `PUT /links/:id/profile` | Replaces the profile with the body, raises the revision and drops the stored answer |
+| `PUT /links/:id/antennas` | Does the same for just the two antennas' heights, which may be any from 0 to 10,000 |
 | `PATCH /links/:id` | Sets `name` or `flagged` |
 | `DELETE /links/:id` | Removes a link |
 | `GET /links/:id/critical-k` | Reports the link's factor |
+| `GET /links/:id/antenna-plans` | Says how high the antennas must be to clear at `?k=`, within any `max_a_m` and `max_b_m`. A limit runs from its antenna's present height to 10,000, which is the default |
 | `GET /links` | States the range, and reports every link, worst first. `?flagged=` and `?fades_at=` filter the list. Any other parameter, or an empty filter, gets 400 |
 | `GET /links.csv` | The same list as a spreadsheet, with the same filters |
 | `GET /healthz` | Says whether the server is up |
@@ -74,10 +91,19 @@ where the beam is the straight line between the antennas. At k = 0 no point is c
 - A link never gets a factor if a point's ground reaches the line between its antennas.
 - Working out a factor always ends, and never overflows.
 
+**The antenna plans,** for every profile, factor and pair of limits, against the same rule (src/margins.stet, src/plans.stet, src/advice.stet):
+- A plan keeps within the limits, lowers no antenna, raises just what its kind says, and clears every point at `k`. No smaller rise does. It's `null` only if no heights that its kind could reach would do.
+- A profile that's given a plan's heights gets a factor of `k` or less.
+- Every point has `margin_m` to spare, and `tightest` is the nearest to tower A that doesn't have a centimeter more. The margin is negative just when the link fades at `k`.
+- With both antennas at their limits, the link clears at `k_at_limits` and fails one hundredth lower. If that's `null`, it fails at 10.00.
+- A reply's id, name, revision and answers are all for one reading of the link, and for the `k` and limits that were asked. Asking never uses the cache. Reading the query, and which questions are refused, are only tested.
+- Working out a reply always ends, and never overflows.
+
 **Edits** (src/state.stet, src/links.stet):
 - No route can change a profile without raising its revision, or give a link an id that was used before. So once an id and revision have stood for a profile, they never stand for another, even after a removal.
 - Adding a link or replacing its profile stores the profile that was sent. No write changes another link, and a rename or a flag keeps the revision.
-- A survey, a rename, a flag or a removal goes ahead only if its `If-Match` allows the revision that the link is at in that same write. One that's refused for its revision leaves the link as it was. Once a survey that names one revision is accepted, the link is no longer at it.
+- Setting the antennas stores the heights that were sent, and raises the revision. The rest of the profile, the name and the flag stay as they are in that same write.
+- A survey, new antennas, a rename, a flag or a removal goes ahead only if its `If-Match` allows the revision that the link is at in that same write. One that's refused for its revision leaves the link as it was. Once a survey that names one revision is accepted, the link is no longer at it.
 - An `If-Match` allows a revision only if it's `*`, or has that revision in quotes as one of its items (src/if_match.stet). Fetching the header, and that such an item is always accepted, are only tested.
 
 **What goes into the cache** (src/rows.stet, src/factors.stet):
@@ -100,14 +126,16 @@ where the beam is the straight line between the antennas. At k = 0 no point is c
 - At every write: the register has at most 10,000 links.
 
 ### Only tested
-- The cache and the store do what the proofs suppose. A report, the list and the spreadsheet are each read during edits, with races, crashes and disk faults.
+- The cache and the store do what the proofs suppose. A report, the plans, the list and the spreadsheet are each read during edits, with races, crashes and disk faults.
 - What was acknowledged outlasts a crash, and a refused edit changes nothing.
-- Of twenty surveys sent at once for one revision, exactly one is accepted. A 404 or a 400 comes before a 412, and a repeated write gets its first reply.
+- Of twenty surveys sent at once for one revision, exactly one is accepted. A survey isn't undone by antennas that race it. A 404 or a 400 comes before a 412, and a repeated write gets its first reply.
 - Valid requests are accepted, a rename or a flag sets what was sent, and the JSON and the spreadsheet's cells show the right values. Generated runs of edits and power failures compare those replies with a plain list of links.
 - The limits in NOTES.md, at their edges. The scripts in test/ send the built server the largest profiles and bodies, and fill its register.
 - A register that fills the server's memory is loaded again after a restart, and one of large profiles is still listed and downloaded in full.
 
 ## Time and memory
 Answers are kept in memory, so the first list after a restart works them all out again. For the largest register, 10,000 links of 10,000 points, starting took 7 s, that list took 12 s, later lists took 0.05 s, and the server used 1.8 GB.
+
+Plans aren't kept. The slowest profile of 10,000 points that was tried took 0.15 s, and twenty such requests at once took 0.75 s on four cores.
 
 The server's memory limit is the machine's, the container's or `STET_MEMORY`. Allow twice what the register uses, which is about 20 bytes for each point. At three quarters of the limit, new links are refused, and a long list may be too.
