@@ -1162,10 +1162,15 @@ test "a limit is checked against the revision that's answered for" {
   with_server(() => {
     add_ridge()
     replies = simulate(only: [], () => tasks.map_index(3, i => {
-      if i == 0 { set_antennas(anonymous(), 1, "40", "40") } else { ask(1, "k=0.67&max_a_m=35") }
+      if i == 0 {
+        expect set_antennas(anonymous(), 1, "40", "40").status() == 200
+      }
+
+      List.filled_by(4, _ => ask(1, "k=0.67&max_a_m=35"))
     }))
 
-    for reply in replies[1..] {
+    expect replies[0].all(reply => reply.status() == 400)
+    for reply in replies.flat_map(asked => asked) {
       if reply.status() == 200 {
         expect advice_in(reply) == "1: -10.27 null (30.00, 50.54) (35.00, 45.54) 0.02"
       } else {
