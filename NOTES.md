@@ -17,6 +17,8 @@ None.
 11. A plan keeps within the limits, lowers no antenna, and clears every point at `k` by the same rule as the critical factor. With a centimeter less of rise, if it has any, some point fails. It's `null` only if no rise of its kind would do.
 12. Asking for plans changes nothing that anyone is told later. Each reply is wholly for the revision that it names, and for the `k` and limits that were sent, and never for a revision that was replaced before the request began.
 13. Setting the antennas never changes the terrain, or undoes a survey that arrives at the same time.
+14. Of a profile that's accepted in feet, every point that was sent is stored, and each stored length is the nearest centimeter to the feet that were sent.
+15. A link's answers depend only on what's stored, and not on the unit that it came in.
 
 ## Other rules
 - The register's range is 0.01 to 10.00. It starts at 0.01 because at 0 the bulge has no bound, so "one hundredth lower it fails" is true even of the best link.
@@ -27,7 +29,9 @@ None.
 - A read that overlaps an edit answers for the register as it stood at one moment during that read, and names the revision. A read that starts after an edit was acknowledged always sees that edit.
 - A profile has 1 to 10,000 points, and a request that carries one, or that sets its antennas, may be 2 MB.
 - A link is up to 1,000 km long, its ground is within 10,000 m of sea level, its antennas are 0 to 10,000 m high, and its frequency is 1 to 1,000,000 MHz.
-- A number with too many decimal places is refused, and never rounded.
+- A number with too many decimal places is refused, and never rounded. Feet may have two.
+- Those limits, and rule 1, apply to feet once they're rounded to the centimeter. So an antenna of -0.01 ft is accepted as 0.00 m. If two points round to the same distance, or one rounds onto a tower, the profile is refused, since no point may be dropped or moved.
+- A refusal of a profile in feet names its fields, and gives their ranges, in feet. One that mixes the units is refused as a profile in the unit that it seems to use more, so a length in the other is an unknown field.
 - A name has 1 to 200 characters, counted as Unicode code points, and two links may share one.
 - The register holds 10,000 links, and one more gets 409.
 - In a list, obstructed links come first, then higher factors, and ties are in order of id.
@@ -37,6 +41,6 @@ None.
 - Every `PUT` of a profile or of the antennas makes a new revision, even if nothing differs, and earlier revisions aren't kept. Without `If-Match`, the later of two edits wins. A profile includes its antennas, so a later survey replaces heights that were set.
 - A `PUT`, `PATCH` or `DELETE` with `If-Match` goes ahead only if the link is at a revision that it names when the write is made. Otherwise it gets 412, with a message that gives the present revision. A missing link's 404 and a bad body's 400 come first.
 - `If-Match` is `*`, which matches any revision, or a list of one or more revisions in double quotes, spelled as replies give them. Any other item, such as `W/"2"`, `2`, `"02"` or a `*` in a list, matches nothing, though the rest of its list still can. An empty `If-Match` matches nothing.
-- A write that's repeated within a day, with the same `Idempotency-Key` header and from the same address, gets the first reply again, and makes no new link or revision. That holds though the revision has moved on, and whatever `If-Match` the repeat has. A different method, path or body under that key gets 409.
+- A write that's repeated within a day, with the same `Idempotency-Key` header and from the same address, gets the first reply again, and makes no new link or revision. That holds though the revision has moved on, and whatever `If-Match` the repeat has. A different method, path or body under that key gets 409, even if it's the same survey in the other unit.
 - Renaming or flagging a link keeps its revision and its answer. A new profile or new antennas keep its name and its flag.
 - In the spreadsheet, an obstructed link's factor is blank, and a name that could be taken for a formula, a number, a date or a time has a ' before it, as MAR12 does and Site 4 doesn't. Only English month names count, so MAI12 has none.
