@@ -1,5 +1,6 @@
 // Profiles that several files' tests share.
 import random
+import ./feet { GroundInFeet, PointInFeet, ProfileInFeet, TowerInFeet }
 import ./profile { AntennaHeight, Distance, GroundHeight, Megahertz, Meters, Point, Profile, Tower }
 
 // A 40 km link at 6 GHz, with both antennas 100 m above sea level and a hill halfway along.
@@ -28,6 +29,21 @@ pub fn with_points(points: [(Distance, GroundHeight)]) -> Profile {
 
 // README.md's link, with its hill at this height.
 pub fn ridge(hill: GroundHeight = 50) -> Profile { with_points([(5_000, 10), (20_000, hill)]) }
+
+// README.md's survey in feet, with its hill at this height.
+pub fn mesa(hill: GroundInFeet = 164) -> ProfileInFeet {
+  tower = TowerInFeet { ground_ft: 230, antenna_ft: 100 }
+  ProfileInFeet {
+    length_ft: 131_000,
+    frequency_mhz: 6_000,
+    tower_a: tower,
+    tower_b: tower,
+    points: [
+      PointInFeet { distance_ft: 16_400, ground_ft: 33 },
+      PointInFeet { distance_ft: 65_500, ground_ft: hill },
+    ],
+  }
+}
 
 // The link of `with_points`, with antennas of these heights.
 pub fn with_heights(

@@ -1,0 +1,53 @@
+// A profile as it's sent in feet, and its conversion to the meters that the register keeps. These
+// types refuse just the profiles whose rounded meters would be refused, but under their own names.
+import json { Json }
+import ./profile { Frequency, Meters, Point, Profile, Tower, max_points }
+
+pub type Feet = Decimal(2)
+
+// These are the feet that round to a Distance, a GroundHeight and an AntennaHeight.
+pub type DistanceInFeet = Feet where 0.02 <= it <= 3_280_839.91
+pub type GroundInFeet = Feet where -32_808.41 <= it <= 32_808.41
+pub type AntennaInFeet = Feet where -0.01 <= it <= 32_808.41
+
+// A foot is exactly 0.3048 m. An exact half of a centimeter goes away from zero.
+fn to_meters(length: Feet) -> Meters {
+  centimeters = length.units.mul_div(3_048, 10_000, :half_up)
+  Meters.units(centimeters else panic("a length is fewer meters than feet"))
+}
+
+pub data TowerInFeet is Json { ground_ft: GroundInFeet, antenna_ft: AntennaInFeet }
+pub data PointInFeet is Json { distance_ft: DistanceInFeet, ground_ft: GroundInFeet }
+
+// Distances that differ in feet may round to the same centimeter, so these rules compare meters.
+pub data ProfileInFeet is Json {
+  length_ft: DistanceInFeet,
+  frequency_mhz: Frequency,
+  tower_a: TowerInFeet,
+  tower_b: TowerInFeet,
+  points: List<PointInFeet>,
+}
+  where 1 <= points.size <= max_points, "must have 1 to 10,000 points",
+    every i in 1..points.size {
+      to_meters(points[i - 1].distance_ft) < to_meters(points[i].distance_ft)
+    }, "must have distances that strictly increase, once they're rounded to the centimeter",
+    every point in points { to_meters(point.distance_ft) < to_meters(length_ft) },
+    "must have every point between the two towers, once they're rounded to the centimeter"
+
+fn TowerInFeet.in_meters(self) -> Tower {
+  Tower { ground_m: to_meters(@ground_ft), antenna_m: to_meters(@antenna_ft) }
+}
+
+fn PointInFeet.in_meters(self) -> Point {
+  Point { distance_m: to_meters(@distance_ft), ground_m: to_meters(@ground_ft) }
+}
+
+pub fn ProfileInFeet.in_meters(self) -> Profile {
+  Profile {
+    length_m: to_meters(@length_ft),
+    frequency_mhz: @frequency_mhz,
+    tower_a: @tower_a.in_meters(),
+    tower_b: @tower_b.in_meters(),
+    points: @points.map(point => point.in_meters()),
+  }
+}
