@@ -1,13 +1,15 @@
 // The routes that add, show, edit and remove links.
 import error
 import json { Json }
-import server/http { Anyone, Created, NoLimit, Reply, Request, Response }
+import server/http { Anyone, Created, Later, NoLimit, Reply, Request, Response }
 import server/rules
 import server/verbs { Verbs }
+import ./feet { ProfileInFeet }
 import ./if_match { Condition }
 import ./profile { Antennas, Profile }
 import ./rows
 import ./state { database, Link, Name, State }
+import ./units
 
 pub fn add_routes(edit router: http.Router<()>) {
   router.read("GET /links/:id", show)
@@ -30,8 +32,18 @@ fn saved(id: Int, link: Link) -> Saved {
 }
 
 data NewLink is Json { name: Name, profile: Profile }
+data NewLinkInFeet is Json { name: Name, profile: ProfileInFeet }
 
-fn add(_: Anyone<NoLimit>, request: Request, new: NewLink) -> Response {
+fn add(
+  _: Anyone<NoLimit>,
+  request: Request,
+  in_feet: Later<NewLinkInFeet>,
+  in_meters: Later<NewLink>,
+) -> Response {
+  new = units.read_either(in_meters, in_feet, sent => {
+    NewLink { name: sent.name, profile: sent.profile.in_meters() }
+  })
+
   database.write(request, rules.no_caller(), (state, _) => {
     // The profile that was sent is saved under a new id, and no other link changes.
     claim state.links.differs_only_at(old state.links, state.last_id)
@@ -62,7 +74,14 @@ fn show(_: Anyone, request: Request, id: Int) -> Details {
   }
 }
 
-fn replace_profile(_: Anyone<NoLimit>, request: Request, id: Int, surveyed: Profile) -> Response {
+fn replace_profile(
+  _: Anyone<NoLimit>,
+  request: Request,
+  id: Int,
+  in_feet: Later<ProfileInFeet>,
+  in_meters: Later<Profile>,
+) -> Response {
+  surveyed = units.read_either(in_meters, in_feet, sent => sent.in_meters())
   condition = if_match.condition_of(request)
   database.write(request, rules.no_caller(), (state, _) => {
     // If the link is at a revision that's allowed, it gets the profile that was sent and the next

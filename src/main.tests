@@ -1208,6 +1208,198 @@ test "whatever fails while the antennas are set, plans are for the profile that'
   })
 }
 
+// The JSON of a profile in feet, whose towers are each a ground and an antenna.
+fn in_feet(length: Str, a: (Str, Str), b: (Str, Str), points: [(Str, Str)]) -> Text {
+  listed =
+    points.map(((distance, ground)) => "\{\"distance_ft\":{distance},\"ground_ft\":{ground}}")
+  "\{\"length_ft\":{length},\"frequency_mhz\":6000,"
+    + "\"tower_a\":\{\"ground_ft\":{a.0},\"antenna_ft\":{a.1}},"
+    + "\"tower_b\":\{\"ground_ft\":{b.0},\"antenna_ft\":{b.1}},\"points\":[{listed.join(",")}]}"
+}
+
+fn mesa_json(length: Str = "131000", antenna_a: Str = "100", hill: Str = "164") -> Text {
+  in_feet(length, ("230", antenna_a), ("230", "100"), [("16400", "33"), ("65500", hill)])
+}
+
+fn mesa_at(distances: [Str]) -> Text {
+  in_feet("131000", ("230", "100"), ("230", "100"), distances.map(distance => (distance, "164")))
+}
+
+fn is_refused_at(reply: Reply, field: Str) -> Bool {
+  reply.status() == 400 and reply.text_at("field") == field
+}
+
+test "surveys in feet are kept and answered in meters, and a link's next may be in either unit" {
+  with_server(() => {
+    added = add_profile(mesa_json())
+    expect added.status() == 201 and added.int_at("id") == 1 and added.int_at("revision") == 1
+    expect anonymous().get("/links/1").json_at("profile")
+      == `{"length_m":39928.80,"frequency_mhz":6000.000,`
+        + `"tower_a":{"ground_m":70.10,"antenna_m":30.48},`
+        + `"tower_b":{"ground_m":70.10,"antenna_m":30.48},"points":[`
+        + `{"distance_m":4998.72,"ground_m":10.06},{"distance_m":19964.40,"ground_m":49.99}]}`
+    expect not anonymous().get("/links/1").contains("_ft")
+    expect answer_in(report(1)) == (1, "0.85")
+    expect report(1).json_at("obstacle") == `{"distance_m":19964.40,"ground_m":49.99}`
+    expect ask(1, "k=0.67").json_at("margin_m") == "-9.50"
+    expect ask(1, "k=0.67").json_at("raise_both") == heights("39.98", "39.98")
+    expect downloaded("")[0][4..] == ["39928.80", "6000.000", "clears", "0.85", "19964.40", "49.99"]
+
+    expect if_at(`"1"`).put("/links/1/profile", mesa_json(hill: "200")).int_at("revision") == 2
+    expect answer_in(report(1)) == (2, "1.20")
+    expect report(1).json_at("obstacle") == `{"distance_m":19964.40,"ground_m":60.96}`
+    expect is_outdated(if_at(`"1"`).put("/links/1/profile", mesa_json(hill: "200")), present: 2)
+    expect put_profile(1, json.encode(samples.ridge())).int_at("revision") == 3
+    expect answer_in(report(1)) == (3, "0.86")
+
+    points = [("1000", "-6.25"), ("2000", "-0.01"), ("3000", "6.24"), ("5031.25", "31.25")]
+    halves = in_feet("10000", ("0.01", "100.01"), ("6.25", "6.25"), points)
+    expect add_profile(halves).int_at("id") == 2
+    expect anonymous().get("/links/2").json_at("profile")
+      == `{"length_m":3048.00,"frequency_mhz":6000.000,`
+        + `"tower_a":{"ground_m":0.00,"antenna_m":30.48},`
+        + `"tower_b":{"ground_m":1.91,"antenna_m":1.91},"points":[`
+        + `{"distance_m":304.80,"ground_m":-1.91},{"distance_m":609.60,"ground_m":0.00},`
+        + `{"distance_m":914.40,"ground_m":1.90},{"distance_m":1533.53,"ground_m":9.53}]}`
+    expect answer_in(report(2)) == (1, "0.05")
+
+    expect put_profile(2, mesa_json(antenna_a: "32808.41")).int_at("revision") == 2
+    expect anonymous().get("/links/2").json_at("profile.tower_a.antenna_m") == "10000.00"
+    expect is_refused_at(put_profile(2, mesa_json(antenna_a: "32808.42")), "tower_a.antenna_ft")
+    expect is_refused_at(put_profile(2, mesa_json(length: "9000000000000000")), "length_ft")
+
+    expect is_refused_at(put_profile(1, mesa_json(hill: "164.005")), "points[1].ground_ft")
+    one_in_meters = mesa_json().replace(`"ground_ft":164`, `"ground_m":164`)
+    expect is_refused_at(put_profile(1, one_in_meters), "points[1].ground_m")
+    two_lengths = mesa_json(length: `131000,"length_m":39928.80`)
+    expect is_refused_at(put_profile(1, two_lengths), "length_m")
+    antennas = `{"antenna_a_ft":100,"antenna_b_ft":100}`
+    expect is_refused_at(anonymous().put("/links/1/antennas", antennas), "antenna_a_ft")
+    expect_bad_question("k=1&max_a_ft=200", field: "max_a_ft")
+    expect answer_in(report(1)) == (3, "0.86") and is_stored(1, revision: 3, samples.ridge())
+
+    distances = List.filled_by(10_000, i => "{13 * (i + 1)}")
+    expect add_profile(mesa_at(distances.map(distance => distance[..]))).int_at("id") == 3
+    for is_restarted in [false, true] {
+      if is_restarted {
+        kill()
+        start([])
+      }
+
+      expect answer_in(report(3)) == (1, "0.85")
+      expect report(3).json_at("obstacle") == `{"distance_m":19300.85,"ground_m":49.99}`
+      link = anonymous().get("/links/3")
+      expect link.int_at("profile.points.size") == 10_000
+      expect link.json_at("profile.points.0") == `{"distance_m":3.96,"ground_m":49.99}`
+      expect link.json_at("profile.points.9999") == `{"distance_m":39624.00,"ground_m":49.99}`
+    }
+  })
+}
+
+// Expects both routes to refuse a profile, and to say why in these words.
+fn expect_bad_survey(profile_json: Str, field: Str, reason: Str) {
+  (replaced, added) = (put_profile(1, profile_json), add_profile(profile_json))
+  expect is_refused_at(replaced, field) and replaced.contains(reason)
+  expect is_refused_at(added, "profile.{field}") and added.contains(reason)
+}
+
+test "points that round to one distance, or onto a tower, are refused and never dropped" {
+  with_server(() => {
+    add_ridge()
+    refusals: List<(Text, Text)> = [
+      (mesa_at(["1000", "1000.01"]), "strictly increase"),
+      (mesa_at(["1000", "2000", "1999"]), "strictly increase"),
+      (mesa_at(["1000", "130999.99"]), "between the two towers"),
+      (mesa_at(["131001"]), "between the two towers"),
+      (mesa_at([]), "1 to 10,000 points"),
+    ]
+
+    for (survey, reason) in refusals {
+      expect is_refused(put_profile(1, survey), reason) and is_refused(add_profile(survey), reason)
+    }
+
+    expect_bad_survey(mesa_at(["0.01"]), "points[0].distance_ft", "must be 0.02 to")
+    expect is_stored(1, revision: 1, samples.ridge())
+
+    id = add_profile(mesa_at(["0.02", "1000.01", "1000.02", "130999.98"])).int_at("id")
+    link = anonymous().get("/links/2")
+    expect id == 2 and link.int_at("profile.points.size") == 4
+    expect List.filled_by(4, i => link.json_at("profile.points.{i}.distance_m"))
+      == ["0.01", "304.80", "304.81", "39928.79"]
+  })
+}
+
+// A length's lowest and highest values in feet, each with its meters, and one step past each.
+table LimitInFeet | lowest: (Str, Str)         | highest: (Str, Str)          | past: (Str, Str) {
+  length          | ("0.05", "0.02")           | ("3280839.91", "1000000.00") | ("0.01", "3280839.92")
+  ground          | ("-32808.41", "-10000.00") | ("32808.41", "10000.00")     | ("-32808.42", "32808.42")
+  antenna         | ("-0.01", "0.00")          | ("32808.41", "10000.00")     | ("-0.02", "32808.42")
+}
+
+test "the limits apply to the rounded meters, and a refusal names the field in feet" {
+  with_server(() => {
+    for field in measurements.filter(field => field.path != "frequency_mhz") {
+      limit = LimitInFeet.all.first_where(limit => field.path.contains(limit.name))
+        else panic("every length has a limit")
+      template = profile_with(field.path, "<>").replace(`_m"`, `_ft"`).replace("0.01", "0.02")
+      for (feet, meters) in [limit.lowest, limit.highest] {
+        id = add_profile(template.replace("<>", feet)).int_at("id")
+        expect put_profile(id, template.replace("<>", feet)).status() == 200
+        expect anonymous().get("/links/{id}").json_at("profile.{field.path}") == meters
+      }
+
+      named = field.path.replace(".0", "[0]").replace("_m", "_ft")
+      huge: List<Str> = ["92233720368547758.07", "-92233720368547758.08", "1e30"]
+      for feet in [limit.past.0, limit.past.1, "5.001", "null"] + huge {
+        expect_bad_survey(template.replace("<>", feet), named, reason: named)
+      }
+    }
+
+    expect listed_ids("").size == 12 and report(1).int_at("revision") == 2
+  })
+}
+
+test "a profile that has one length in the other unit is refused by that name" {
+  with_server(() => {
+    add_ridge()
+    for field in measurements.filter(field => field.path != "frequency_mhz") {
+      name = field.path.split('.').last() else panic("a path has a name")
+      named = field.path.replace(".0", "[0]")
+      in_meters = profile_with(field.path, "1001").replace("0.01", "0.02")
+      stray = in_meters.replace("{name}\":1001", name.replace("_m", "_ft") + "\":1001")
+      expect_bad_survey(stray, named.replace("_m", "_ft"), "isn't a known field")
+
+      swapped = stray.replace(`_m"`, "<>").replace(`_ft"`, `_m"`).replace("<>", `_ft"`)
+      expect_bad_survey(swapped, named, "isn't a known field")
+    }
+
+    expect listed_ids("") == [1] and is_stored(1, revision: 1, samples.ridge())
+  })
+}
+
+test "a profile's other mistakes are told in its own unit" {
+  with_server(() => {
+    add_ridge()
+    mesa = mesa_json()
+    expect_bad_survey(mesa.replace(`"length_ft":131000,`, ""), "length_ft", "is needed")
+    expect_bad_survey(mesa.replace(`,"ground_ft":33`, ""), "points[0].ground_ft", "is needed")
+    expect_bad_survey(`{"tower_a":{},"length_ft":9}`, "tower_a.ground_ft", "is needed")
+    expect_bad_survey(mesa_json(length: `9,"length_ft":9`), "length_ft", "appears twice")
+    expect_bad_survey(mesa.replace("6000", "0"), "frequency_mhz", "must be 1 to")
+    expect_bad_survey(mesa_json(hill: `1,"tree_m":9`), "points[1].tree_m", "isn't a known field")
+    expect is_refused_at(anonymous().post("/links", `{"profile":` + mesa + "}"), "name")
+    expect is_refused(put_profile(1, mesa[..mesa.size - 1]), "ends too soon")
+
+    // These have more problems than a refusal lists.
+    expect_bad_survey(mesa_at(List.filled(200, "1.001")), "points[0].distance_ft", "2 digits")
+    with_trees = profile_at(List.filled(200, `1,"tree_ft":9`))
+    expect_bad_survey(with_trees, "points[0].tree_ft", "isn't a known field")
+
+    expect_bad_survey("\{}", "length_m", "is needed")
+    expect listed_ids("") == [1] and is_stored(1, revision: 1, samples.ridge())
+  })
+}
+
 // Profiles whose answers were worked out apart from this program, from the worst to the best. The
 // columns are the factor, the obstacle, the first point and the margin at 1.00, as they're shown,
 // and then that margin once the antennas are raised to 5,000 m and 6,000 m.
