@@ -7,6 +7,7 @@ import server/request_search
 import server/scenarios {
   Reply, TestClient, anonymous, becomes_true, kill, power_loss, set_disk_fault, start,
 }
+import ./clearance { Factor }
 import ./profile { AntennaHeight, Distance, GroundHeight, Profile, Tower }
 import ./samples
 import ./state { Name }
@@ -1400,6 +1401,69 @@ test "a profile's other mistakes are told in its own unit" {
   })
 }
 
+type Unit = meters | feet
+
+fn Unit.json_of(self, profile: Profile) -> Text {
+  match self {
+    :meters => json.encode(profile)
+    :feet => json.encode(samples.in_feet(profile))
+  }
+}
+
+test "a link gets the same answers whichever unit it came in" (seed: u64, k: Factor) {
+  profile = samples.likely(seed)
+  with_server(() => {
+    replies = Unit.all.map(unit => {
+      id = add_profile(unit.json_of(profile)).int_at("id")
+      expect is_stored(id, revision: 1, profile)
+      [report(id), ask(id, "k={k}")].map(reply => reply.body.replace("\"id\":{id},", ""))
+    })
+
+    rows = downloaded("")
+    expect replies[0] == replies[1] and rows[0][1..] == rows[1][1..]
+  })
+}
+
+test "whatever fails, a survey in feet that's sent again under its key is saved once" {
+  with_server(() => {
+    adder = anonymous().with_header("idempotency-key", "add")
+    new_mesa = `{"name":"Mesa","profile":` + mesa_json() + "}"
+    for _ in 0..2 { expect adder.post("/links", new_mesa).int_at("id") == 1 }
+    expect answer_in(report(1)) == (1, "0.85")
+
+    planner = if_at(`"1"`).with_header("idempotency-key", "survey")
+    reply = simulate(() => planner.put("/links/1/profile", mesa_json(hill: "200")))
+    if reply.end is :status(200) { expect answer_in(report(1)) == (2, "1.20") }
+    expect planner.put("/links/1/profile", mesa_json(hill: "200")).int_at("revision") == 2
+
+    // These would be stored alike, but they're different bodies.
+    stored = samples.mesa(hill: 200).in_meters()
+    for other in [mesa_json(hill: "200.01"), json.encode(stored)] {
+      expect planner.put("/links/1/profile", other).status() == 409
+    }
+
+    expect listed_ids("") == [1] and is_stored(1, revision: 2, stored)
+  })
+}
+
+test "of surveys in both units that are sent at once for one revision, just one is accepted" {
+  with_server(() => {
+    add_edited_link()
+    replies = simulate(only: [], () => tasks.map_index(4, i => {
+      if_at(`"2"`)
+        .put("/links/1/profile", Unit.all[i % 2].json_of(samples.with_hill(twenty_hills[i])))
+    }))
+
+    accepted = replies.find_where(reply => reply.status() == 200) else panic("none was accepted")
+    expect replies.count(reply => is_outdated(reply, present: 3)) == 3
+    expect has_profile(1, revision: 3, hill: twenty_hills[accepted])
+
+    // A bad body's 400 comes first in feet too.
+    expect if_at(`"2"`).put("/links/1/profile", mesa_at(["1000", "1000.01"])).status() == 400
+    expect if_at(`"2"`).put("/links/99/profile", mesa_json()).status() == 404
+  })
+}
+
 // Profiles whose answers were worked out apart from this program, from the worst to the best. The
 // columns are the factor, the obstacle, the first point and the margin at 1.00, as they're shown,
 // and then that margin once the antennas are raised to 5,000 m and 6,000 m.
@@ -1412,8 +1476,8 @@ table Survey | factor: Str | obstacle: Spot         | first: Spot           | ma
 
 type Spot = (Str, Str)  // a point's distance and ground
 
-fn Survey.profile_json(self) -> Text {
-  json.encode(match self {
+fn Survey.profile_json(self, unit: Unit) -> Text {
+  unit.json_of(match self {
     :blocked => samples.with_hill(120)
     :marginal => samples.with_points([(10_000, 86.03)])
     :uphill => samples.uphill()
@@ -1498,8 +1562,8 @@ fn Named.matches(self, present: Int) -> Bool {
 }
 
 type Action =
-  | add(Survey)
-  | resurvey(SmallId, Named, Survey)
+  | add(Survey, Unit)
+  | resurvey(SmallId, Named, Survey, Unit)
   | raise_antennas(SmallId, Named)
   | flag(SmallId, Named, Bool)
   | rename(SmallId, Named)
@@ -1516,16 +1580,16 @@ test "the server agrees with a plain list of links" (
 ) {
   with_server(() => {
     var model = List<ModelLink>(), last_id = 0
-    start_up: List<Action> = [:add(first), :add(second)]
+    start_up: List<Action> = [:add(first, :meters), :add(second, :feet)]
     for action in start_up + actions {
       match action {
-        :add(survey) => {
+        :add(survey, unit) => {
           last_id += 1
-          expect add_profile(survey.profile_json()).int_at("id") == last_id
+          expect add_profile(survey.profile_json(unit)).int_at("id") == last_id
           model.push(ModelLink { id: last_id, survey })
         }
-        :resurvey(id, named, survey) => {
-          reply = named.client().put("/links/{id}/profile", survey.profile_json())
+        :resurvey(id, named, survey, unit) => {
+          reply = named.client().put("/links/{id}/profile", survey.profile_json(unit))
           if expect_outcome(model, id, named, reply, 200) is some(at) {
             model[at].survey = survey
             model[at].is_raised = false

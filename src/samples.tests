@@ -1,6 +1,6 @@
 // Profiles that several files' tests share.
 import random
-import ./feet { GroundInFeet, PointInFeet, ProfileInFeet, TowerInFeet }
+import ./feet { Feet, GroundInFeet, PointInFeet, ProfileInFeet, TowerInFeet }
 import ./profile { AntennaHeight, Distance, GroundHeight, Megahertz, Meters, Point, Profile, Tower }
 
 // A 40 km link at 6 GHz, with both antennas 100 m above sea level and a hill halfway along.
@@ -42,6 +42,26 @@ pub fn mesa(hill: GroundInFeet = 164) -> ProfileInFeet {
       PointInFeet { distance_ft: 16_400, ground_ft: 33 },
       PointInFeet { distance_ft: 65_500, ground_ft: hill },
     ],
+  }
+}
+
+// A hundredth of a foot is under a third of a centimeter, so this rounds back to the same meters.
+fn feet_of(length: Meters) -> Feet { Feet.units(length.units * 10_000 / 3_048) }
+
+fn tower_in_feet(tower: Tower) -> TowerInFeet {
+  TowerInFeet { ground_ft: feet_of(tower.ground_m), antenna_ft: feet_of(tower.antenna_m) }
+}
+
+// The same profile, as it would be surveyed in feet.
+pub fn in_feet(profile: Profile) -> ProfileInFeet {
+  ProfileInFeet {
+    length_ft: feet_of(profile.length_m),
+    frequency_mhz: profile.frequency_mhz,
+    tower_a: tower_in_feet(profile.tower_a),
+    tower_b: tower_in_feet(profile.tower_b),
+    points: profile.points.map(point => {
+      PointInFeet { distance_ft: feet_of(point.distance_m), ground_ft: feet_of(point.ground_m) }
+    }),
   }
 }
 
