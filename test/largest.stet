@@ -104,6 +104,36 @@ fn check_plans(api: web.Client) {
   }
 }
 
+// A 131,000 ft link that has a point every 13 ft, each with 164 ft of ground.
+fn mesa_in_feet(point_count: Int) -> Text {
+  tower = `{"ground_ft":230,"antenna_ft":100}`
+  points = List.filled_by(point_count, i => "\{\"distance_ft\":{13 * (i + 1)},\"ground_ft\":164}")
+  "\{\"length_ft\":131000,\"frequency_mhz\":6000,\"tower_a\":{tower},\"tower_b\":{tower},"
+    + "\"points\":[{points.join(",")}]}"
+}
+
+fn check_feet(api: web.Client) {
+  mesa = json.pretty(mesa_in_feet(max_points))
+  check_body_limit(api, "POST", "/links", `{"name":"Mesa","profile":` + mesa + "}", accepted: 201)
+  check_body_limit(api, "PUT", "/links/4/profile", mesa, accepted: 200)
+  if status_of(api, "PUT", "/links/4/profile", mesa_in_feet(max_points + 1)) != 400 {
+    panic("no limit on points in feet")
+  }
+
+  // 13 ft is 396.24 cm, and adding half a centimeter before dividing rounds to the nearest.
+  expected = List.filled_by(max_points, i => {
+    Point { distance_m: F64((39_624 * (i + 1) + 50) / 100) / 100, ground_m: 49.99 }
+  })
+
+  if api.get_json<Details>("/links/4").profile.points != expected {
+    panic("the feet weren't stored as their nearest centimeters")
+  }
+
+  if api.get_json<Report>("/links/4/critical-k") != (Report { revision: 2, critical_k: 0.85 }) {
+    panic("the factor of a survey in feet is wrong")
+  }
+}
+
 fn time_list(api: web.Client, worst: Report) -> Duration {
   started = Clock.monotonic()
   links = api.get_json<Register>("/links").links
@@ -143,6 +173,7 @@ fn main() {
 
   check_racing_surveys(api)
   check_plans(api)
+  check_feet(api)
   check_body_limit(api, "POST", "/links", new_link, accepted: 201)
   surveyed = json.encode(profile_of(max_points, hill: 63))
   check_body_limit(api, "PUT", "/links/1/profile", surveyed, accepted: 200)
