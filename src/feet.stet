@@ -1,7 +1,9 @@
 // A profile as it's sent in feet, and its conversion to the meters that the register keeps. These
 // types refuse just the profiles whose rounded meters would be refused, but under their own names.
 import json { Json }
-import ./profile { Frequency, Meters, Point, Profile, Tower, max_points }
+import ./profile {
+  AntennaHeight, Distance, Frequency, GroundHeight, Meters, Point, Profile, Tower, max_points,
+}
 
 pub type Feet = Decimal(2)
 
@@ -10,10 +12,28 @@ pub type DistanceInFeet = Feet where 0.02 <= it <= 3_280_839.91
 pub type GroundInFeet = Feet where -32_808.41 <= it <= 32_808.41
 pub type AntennaInFeet = Feet where -0.01 <= it <= 32_808.41
 
+// Whether `rounded` is the nearest centimeter to these feet, and of two that are as near, the one
+// farther from zero. This counts in micrometers, where both are exact.
+spec fn rounds_to(length: Feet, rounded: Meters) -> Bool {
+  miss = rounded.units * 10_000 - length.units * 304_800 / 100
+  if length >= 0 { -5_000 < miss <= 5_000 } else { -5_000 <= miss < 5_000 }
+}
+
 // A foot is exactly 0.3048 m. An exact half of a centimeter goes away from zero.
 fn to_meters(length: Feet) -> Meters {
+  claim never panics
+  claim rounds_to(length, result)
+
   centimeters = length.units.mul_div(3_048, 10_000, :half_up)
   Meters.units(centimeters else panic("a length is fewer meters than feet"))
+}
+
+// The ranges in feet are neither wider nor narrower than the limits on the rounded meters.
+pub proof fn limits_agree(length: Feet, rounded: Meters) {
+  require rounds_to(length, rounded)
+  claim (DistanceInFeet.of(length) is none) == (Distance.of(rounded) is none)
+  claim (GroundInFeet.of(length) is none) == (GroundHeight.of(rounded) is none)
+  claim (AntennaInFeet.of(length) is none) == (AntennaHeight.of(rounded) is none)
 }
 
 pub data TowerInFeet is Json { ground_ft: GroundInFeet, antenna_ft: AntennaInFeet }
@@ -34,6 +54,22 @@ pub data ProfileInFeet is Json {
     every point in points { to_meters(point.distance_ft) < to_meters(length_ft) },
     "must have every point between the two towers, once they're rounded to the centimeter"
 
+// Whether `kept` has this frequency and every one of these points, in order, and each of its
+// lengths is the nearest centimeter to the feet.
+pub spec fn ProfileInFeet.is_kept_as(self, kept: Profile) -> Bool {
+  rounds_to(@length_ft, kept.length_m)
+    and @frequency_mhz == kept.frequency_mhz
+    and rounds_to(@tower_a.ground_ft, kept.tower_a.ground_m)
+    and rounds_to(@tower_a.antenna_ft, kept.tower_a.antenna_m)
+    and rounds_to(@tower_b.ground_ft, kept.tower_b.ground_m)
+    and rounds_to(@tower_b.antenna_ft, kept.tower_b.antenna_m)
+    and @points.size == kept.points.size
+    and every i in 0..@points.size {
+      rounds_to(@points[i].distance_ft, kept.points[i].distance_m)
+        and rounds_to(@points[i].ground_ft, kept.points[i].ground_m)
+    }
+}
+
 fn TowerInFeet.in_meters(self) -> Tower {
   Tower { ground_m: to_meters(@ground_ft), antenna_m: to_meters(@antenna_ft) }
 }
@@ -43,6 +79,9 @@ fn PointInFeet.in_meters(self) -> Point {
 }
 
 pub fn ProfileInFeet.in_meters(self) -> Profile {
+  claim never panics
+  claim @is_kept_as(result)
+
   Profile {
     length_m: to_meters(@length_ft),
     frequency_mhz: @frequency_mhz,

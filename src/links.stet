@@ -34,16 +34,26 @@ fn saved(id: Int, link: Link) -> Saved {
 data NewLink is Json { name: Name, profile: Profile }
 data NewLinkInFeet is Json { name: Name, profile: ProfileInFeet }
 
+fn read_new_link(in_meters: Later<NewLink>, in_feet: Later<NewLinkInFeet>) -> NewLink {
+  claim if succeeds {
+    (any Later<NewLink>.read(_) returned sent { result == sent })
+      or any Later<NewLinkInFeet>.read(_) returned sent {
+        result.name == sent.name and sent.profile.is_kept_as(result.profile)
+      }
+  }
+
+  units.read_either(in_meters, in_feet, sent => {
+    NewLink { name: sent.name, profile: sent.profile.in_meters() }
+  })
+}
+
 fn add(
   _: Anyone<NoLimit>,
   request: Request,
   in_feet: Later<NewLinkInFeet>,
   in_meters: Later<NewLink>,
 ) -> Response {
-  new = units.read_either(in_meters, in_feet, sent => {
-    NewLink { name: sent.name, profile: sent.profile.in_meters() }
-  })
-
+  new = read_new_link(in_meters, in_feet)
   database.write(request, rules.no_caller(), (state, _) => {
     // The profile that was sent is saved under a new id, and no other link changes.
     claim state.links.differs_only_at(old state.links, state.last_id)
@@ -74,6 +84,15 @@ fn show(_: Anyone, request: Request, id: Int) -> Details {
   }
 }
 
+fn read_survey(in_meters: Later<Profile>, in_feet: Later<ProfileInFeet>) -> Profile {
+  claim if succeeds {
+    (any Later<Profile>.read(_) returned sent { result == sent })
+      or any Later<ProfileInFeet>.read(_) returned sent { sent.is_kept_as(result) }
+  }
+
+  units.read_either(in_meters, in_feet, sent => sent.in_meters())
+}
+
 fn replace_profile(
   _: Anyone<NoLimit>,
   request: Request,
@@ -81,7 +100,7 @@ fn replace_profile(
   in_feet: Later<ProfileInFeet>,
   in_meters: Later<Profile>,
 ) -> Response {
-  surveyed = units.read_either(in_meters, in_feet, sent => sent.in_meters())
+  surveyed = read_survey(in_meters, in_feet)
   condition = if_match.condition_of(request)
   database.write(request, rules.no_caller(), (state, _) => {
     // If the link is at a revision that's allowed, it gets the profile that was sent and the next
