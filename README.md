@@ -59,6 +59,19 @@ That makes revision 3, so sending it again gives:
 
 `PATCH` and `DELETE` heed `If-Match` too. Without it, the later edit wins.
 
+A new link's profile, or a new survey, may be in feet, with `_ft` in place of every `_m`:
+
+    curl 127.0.0.1:8080/links --json '{"name": "Mesa", "profile": {
+      "length_ft": 131000, "frequency_mhz": 6000,
+      "tower_a": {"ground_ft": 230, "antenna_ft": 100},
+      "tower_b": {"ground_ft": 230, "antenna_ft": 100},
+      "points": [{"distance_ft": 16400, "ground_ft": 33}, {"distance_ft": 65500, "ground_ft": 164}]}}'
+    curl 127.0.0.1:8080/links/2/critical-k
+
+    {"id":2,"name":"Mesa","revision":1,"flagged":false,"status":"clears","critical_k":0.85,"obstacle":{"distance_m":19964.40,"ground_m":49.99}}
+
+A foot is exactly 0.3048 m. Each length is rounded to the nearest centimeter, and an exact half goes away from zero. A profile that mixes the units gets 400. Only the meters are kept, so every reply is in meters, and so are the requests for plans and for setting the antennas.
+
 | Route | What it does |
 |-|-|
 | `POST /links` | Adds a link, from its `name` and `profile` |
@@ -73,7 +86,7 @@ That makes revision 3, so sending it again gives:
 | `GET /links.csv` | The same list as a spreadsheet, with the same filters |
 | `GET /healthz` | Says whether the server is up |
 
-Distances are from tower A, ground heights from sea level, and antenna heights from the tower's ground. Meters may have two decimal places, and megahertz three. NOTES.md has the limits.
+Distances are from tower A, ground heights from sea level, and antenna heights from the tower's ground. Meters and feet may have two decimal places, and megahertz three. NOTES.md has the limits.
 
 ## The rule
 A point that is d1 and d2 from the towers, on a link of length D, is clear at a factor k if
@@ -99,9 +112,14 @@ where the beam is the straight line between the antennas. At k = 0 no point is c
 - A reply's id, name, revision and answers are all for one reading of the link, and for the `k` and limits that were asked. Asking never uses the cache. Reading the query, and which questions are refused, are only tested.
 - Working out a reply always ends, and never overflows.
 
+**A survey in feet** (src/feet.stet, src/links.stet):
+- The profile that's made from it has every point that was sent, in order, and the same frequency. Each length is the nearest centimeter to its feet, and an exact half goes away from zero.
+- A length is within its range in feet just when its rounded meters are within their limits.
+- Converting a survey that was read never overflows, and always gives a valid profile. Reading it, and which bodies are refused, are only tested.
+
 **Edits** (src/state.stet, src/links.stet):
 - No route can change a profile without raising its revision, or give a link an id that was used before. So once an id and revision have stood for a profile, they never stand for another, even after a removal.
-- Adding a link or replacing its profile stores the profile that was sent. No write changes another link, and a rename or a flag keeps the revision.
+- Adding a link or replacing its profile stores the profile that was sent, or the one that's made from its feet. No write changes another link, and a rename or a flag keeps the revision.
 - Setting the antennas stores the heights that were sent, and raises the revision. The rest of the profile, the name and the flag stay as they are in that same write.
 - A survey, new antennas, a rename, a flag or a removal goes ahead only if its `If-Match` allows the revision that the link is at in that same write. One that's refused for its revision leaves the link as it was. Once a survey that names one revision is accepted, the link is no longer at it.
 - An `If-Match` allows a revision only if it's `*`, or has that revision in quotes as one of its items (src/if_match.stet). Fetching the header, and that such an item is always accepted, are only tested.
@@ -122,7 +140,7 @@ where the beam is the straight line between the antennas. At k = 0 no point is c
 - **At time and memory.** They say that a reply is right if there is one, and not that the server has the time or the memory to give it.
 
 ### Checked at run time
-- Whenever a profile is read or made: its distances strictly increase and lie between the towers, and it's within the limits in NOTES.md. So is a name's length.
+- Whenever a profile is read or made: its distances strictly increase and lie between the towers, and it's within the limits in NOTES.md. So is a name's length. Feet are checked as they'll be once they're rounded.
 - At every write: the register has at most 10,000 links.
 
 ### Only tested
@@ -130,6 +148,7 @@ where the beam is the straight line between the antennas. At k = 0 no point is c
 - What was acknowledged outlasts a crash, and a refused edit changes nothing.
 - Of twenty surveys sent at once for one revision, exactly one is accepted. A survey isn't undone by antennas that race it. A 404 or a 400 comes before a 412, and a repeated write gets its first reply.
 - Valid requests are accepted, a rename or a flag sets what was sent, and the JSON and the spreadsheet's cells show the right values. Generated runs of edits and power failures compare those replies with a plain list of links.
+- A link gets the same replies whichever unit it came in. A profile that mixes the units is refused, and a refusal names a field as it was sent.
 - The limits in NOTES.md, at their edges. The scripts in test/ send the built server the largest profiles and bodies, and fill its register.
 - A register that fills the server's memory is loaded again after a restart, and one of large profiles is still listed and downloaded in full.
 
