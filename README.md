@@ -98,46 +98,48 @@ where the beam is the straight line between the antennas. At k = 0 no point is c
 ## What's proved, and what isn't
 ### Proved
 **The factor,** for every profile, against that rule in exact fractions (src/textbook.stet, src/clearance.stet):
-- A factor that's worked out is within the range. Every point is clear at it, and the obstacle fails one hundredth lower. An obstructed link's obstacle fails at 10.00.
-- Of the points that fail there, the obstacle is the nearest to tower A.
+- A factor that's worked out is within the range, and every point is clear at it.
+- The obstacle is the nearest point to tower A that fails one hundredth lower, or at 10.00 if the link is obstructed.
 - Within the range, a link fades at every factor below its own and at no other. An obstructed link fades at all of them.
 - A link never gets a factor if a point's ground reaches the line between its antennas.
 - Working out a factor always ends, and never overflows.
 
 **The antenna plans,** for every profile, factor and pair of limits, against the same rule (src/margins.stet, src/plans.stet, src/advice.stet):
-- A plan keeps within the limits, lowers no antenna, raises just what its kind says, and clears every point at `k`. No smaller rise does. It's `null` only if no heights that its kind could reach would do.
+- A plan keeps within the limits, lowers no antenna, and clears every point at `k`. No smaller rise does.
+- `raise_a` and `raise_b` each move only their own antenna, and `raise_both` raises the two alike, each as far as its limit. A plan is `null` only if no such rise would clear the link.
 - A profile that's given a plan's heights gets a factor of `k` or less.
 - Every point has `margin_m` to spare, and `tightest` is the nearest to tower A that doesn't have a centimeter more. The margin is negative just when the link fades at `k`.
 - With both antennas at their limits, the link clears at `k_at_limits` and fails one hundredth lower. If that's `null`, it fails at 10.00.
-- A reply's id, name, revision and answers are all for one reading of the link, and for the `k` and limits that were asked. Asking never uses the cache. Reading the query, and which questions are refused, are only tested.
+- All of a reply is for the link and revision that it names, and for the `k` and limits that were asked. Asking never uses the cache.
 - Working out a reply always ends, and never overflows.
 
 **A survey in feet** (src/feet.stet, src/links.stet):
-- The profile that's made from it has every point that was sent, in order, and the same frequency. Each length is the nearest centimeter to its feet, and an exact half goes away from zero.
-- A length is within its range in feet just when its rounded meters are within their limits.
-- Converting a survey that was read never overflows, and always gives a valid profile. Reading it, and which bodies are refused, are only tested.
+- The profile in meters has every point of the survey, in order, and the same frequency. Each length is the nearest centimeter to its feet, and an exact half goes away from zero.
+- The limits in feet allow exactly those lengths whose rounded meters are within the limits in meters.
+- Converting never overflows, and always gives a valid profile.
 
 **Edits** (src/state.stet, src/links.stet):
 - No route can change a profile without raising its revision, or give a link an id that was used before. So once an id and revision have stood for a profile, they never stand for another, even after a removal.
 - Adding a link or replacing its profile stores the profile that was sent, or the one that's made from its feet. No write changes another link, and a rename or a flag keeps the revision.
-- Setting the antennas stores the heights that were sent, and raises the revision. The rest of the profile, the name and the flag stay as they are in that same write.
-- A survey, new antennas, a rename, a flag or a removal goes ahead only if its `If-Match` allows the revision that the link is at in that same write. One that's refused for its revision leaves the link as it was. Once a survey that names one revision is accepted, the link is no longer at it.
-- An `If-Match` allows a revision only if it's `*`, or has that revision in quotes as one of its items (src/if_match.stet). Fetching the header, and that such an item is always accepted, are only tested.
+- Setting the antennas stores the heights that were sent, and raises the revision. It leaves the rest of the profile, the name and the flag alone.
+- A survey, new antennas, a rename, a flag or a removal goes ahead only if its `If-Match` allows the revision that the link is at when it's saved. Otherwise the link stays as it was. So two surveys can't both replace the same revision.
+- An `If-Match` allows a revision only if it's `*`, or lists that revision in quotes (src/if_match.stet). That a listed revision is always allowed is only tested.
 
-**What goes into the cache** (src/rows.stet, src/factors.stet):
-- An answer is asked for and kept under the id and revision of a link that was read from the store, and what's kept is right for that link's profile. Nothing else puts an answer there.
+**What goes into the cache,** which keeps each factor once it's worked out (src/rows.stet, src/factors.stet):
+- An answer is kept and looked up under its link's id and revision, and what's kept is right for that revision's profile. Nothing else puts an answer there.
 
-**The replies, provided that the cache gives back what was kept under a key** (src/reports.stet):
-- A report has the id, name, revision and flag of the link that was read, and its `status`, `critical_k` and `obstacle` are right for that link's profile.
+**A link's report, the list and the spreadsheet,** provided that the cache gives back what was kept (src/reports.stet):
+- A report, as `GET /links/:id/critical-k` gives it, has the link's id, name, revision and flag. Its `status`, `critical_k` and `obstacle` are right for that revision's profile.
 - The list has one such report for each link that its filters ask for, and no other. Obstructed links come first, then higher factors, and ties are in order of id.
-- After its headings, the spreadsheet has one row for each link of that list, in the same order.
-- Neither is given if the query has a parameter other than `flagged` and `fades_at`. Finding the query in the request, reading the two values and refusing an empty one are only tested.
+- After its headings, the spreadsheet has one row for each link of that list, in the same order. What its cells say is only tested.
+- No list or spreadsheet is given if the query has a parameter other than `flagged` and `fades_at`.
 
 ### Where the proofs stop
 - **At the cache.** Its library makes no claim about what it returns. So "after an edit, no answer from an earlier revision is returned" is proved only if the cache keeps its keys apart and gives an answer back unchanged.
-- **At the store.** They take its word for what it saves and reads, and that a read sees every edit that was acknowledged before it began.
-- **At the handlers.** They begin with a request that has been parsed, and end with a reply's fields, before those are written as JSON or as cells.
-- **At time and memory.** They say that a reply is right if there is one, and not that the server has the time or the memory to give it.
+- **At the store.** The proofs take its word for what it saves and reads, and that a read sees every edit that was acknowledged before it began.
+- **At the request.** Reading its body, query and headers is only tested. That includes telling feet from meters, which values are refused with 400, and what a refusal says.
+- **At the reply.** Writing it as JSON is only tested. So is all that `GET /links/:id` shows, and the id and revision that a write replies with.
+- **At time and memory.** The proofs say that a reply is right if there is one, and not that the server has the time or the memory to give it.
 
 ### Checked at run time
 - Whenever a profile is read or made: its distances strictly increase and lie between the towers, and it's within the limits in NOTES.md. So is a name's length. Feet are checked as they'll be once they're rounded.
