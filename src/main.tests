@@ -1464,6 +1464,72 @@ test "of surveys in both units that are sent at once for one revision, just one 
   })
 }
 
+fn ridge_json(hill: GroundHeight = 50) -> Text { json.encode(samples.ridge(hill)) }
+
+test "a map's code for no data is refused as ground, in either unit" {
+  with_server(() => {
+    add_ridge()
+    for hill in [ridge_json(hill: -9_999), ridge_json(hill: -500.01)] {
+      expect_bad_survey(hill, "points[1].ground_m", "must be -500 to 10000")
+    }
+
+    sunken = Profile { ..samples.ridge(), tower_b: Tower { ground_m: -500.01, antenna_m: 30 } }
+    expect_bad_survey(json.encode(sunken), "tower_b.ground_m", "must be -500 to 10000")
+    expect answers_at("/links") == "1@1=0.86"
+
+    expect put_profile(1, ridge_json(hill: -500)).status() == 200
+    expect answer_in(report(1)) == (2, "0.17")
+    expect report(1).json_at("obstacle") == `{"distance_m":5000.00,"ground_m":10.00}`
+
+    for hill in ["-32768", "-9999", "-1640.44"] {
+      expect_bad_survey(mesa_json(hill: hill), "points[1].ground_ft", "must be -1640.43 to")
+    }
+
+    expect put_profile(1, mesa_json(hill: "-1640.43")).status() == 200
+    expect anonymous().get("/links/1").json_at("profile.points.1.ground_m") == "-500.00"
+    expect answers_at("/links") == "1@3=0.17"
+    expect report(1).json_at("obstacle") == `{"distance_m":4998.72,"ground_m":10.06}`
+  })
+}
+
+// The server wrote this journal at 122e246, when it still took ground down to -10,000 m. Its one
+// link is README.md's Ridge, with -9999 for its hill.
+const low_ridge_journal: [u8] = embed "old_data/low_ridge.journal"
+
+fn with_low_ridge(scenario: fn()) {
+  scenarios.run(main, files: [("data/state.1", low_ridge_journal)], scenario)
+}
+
+test "a stored link with lower ground keeps its answers, but its next survey has to meet the limit" {
+  with_low_ridge(() => {
+    expect is_stored(1, revision: 1, samples.ridge(hill: -9_999))
+    expect answer_in(report(1)) == (1, "0.17")
+    expect register_paths.all(path => answers_at(path) == "1@1=0.17")
+    expect plans_in(ask(1, "k=0.67")) == "(30.00, 30.00) (30.00, 30.00) (30.00, 30.00)"
+
+    expect set_antennas(if_at(`"1"`), 1, "35", "45").int_at("revision") == 2
+    expect answer_in(report(1)) == (2, "0.16")
+    kill()
+    start([])
+    expect answer_in(report(1)) == (2, "0.16")
+    expect is_stored(1, revision: 2, samples.with_heights(35, 45, [(5_000, 10), (20_000, -9_999)]))
+
+    own_profile = anonymous().get("/links/1").json_at("profile")
+    expect is_refused_at(put_profile(1, own_profile), "points[1].ground_m")
+    expect put_profile(1, ridge_json()).status() == 200
+    expect answer_in(report(1)) == (3, "0.86")
+  })
+}
+
+test "a stored link with lower ground can be renamed, flagged and removed" {
+  with_low_ridge(() => {
+    relabeled = anonymous().patch("/links/1", `{"name":"crest","flagged":true}`)
+    expect relabeled.body == `{"id":1,"name":"crest","revision":1,"flagged":true}`
+    expect is_stored(1, revision: 1, samples.ridge(hill: -9_999))
+    expect anonymous().delete("/links/1").status() == 204 and listed_ids("").is_empty()
+  })
+}
+
 // Profiles whose answers were worked out apart from this program, from the worst to the best. The
 // columns are the factor, the obstacle, the first point and the margin at 1.00, as they're shown,
 // and then that margin once the antennas are raised to 5,000 m and 6,000 m.
