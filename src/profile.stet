@@ -42,8 +42,16 @@ pub fn Profile.antennas(self) -> Antennas {
   Antennas { antenna_a_m: @tower_a.antenna_m, antenna_b_m: @tower_b.antenna_m }
 }
 
+// No dry land is 500 m below sea level, so lower ground is a mistake, such as a map's code for "no
+// data". Only links from before surveys had this limit can have it.
+pub fn Profile.has_plausible_ground(self) -> Bool {
+  @tower_a.ground_m >= -500
+    and @tower_b.ground_m >= -500
+    and @points.all(point => point.ground_m >= -500)
+}
+
 // Whether the two are the same in everything but their antennas' heights.
-pub spec fn Profile.has_terrain_of(self, other: Profile) -> Bool {
+pub fn Profile.has_terrain_of(self, other: Profile) -> Bool {
   (@length_m, @frequency_mhz) == (other.length_m, other.frequency_mhz)
     and (@tower_a.ground_m, @tower_b.ground_m) == (other.tower_a.ground_m, other.tower_b.ground_m)
     and @points == other.points

@@ -74,6 +74,17 @@ pub State is saved_state.Stored {
     // A link never has two different profiles under one revision.
     proved require kept_revisions
 
+    plausible = links.all_changes(before.links, (_, old_link, new_link) => {
+      now = new_link else return true
+      now.profile.has_plausible_ground()
+        or (old_link is some(was) and now.profile.has_terrain_of(was.profile))
+    })
+
+    kept_ground = tx.keeps_rule("new terrain has no ground below -500 m", plausible)
+
+    // A link has ground below -500 m only if it keeps the terrain that it already had.
+    proved require kept_ground
+
     // No change makes an answer wrong for the id and revision that it's kept under.
     if not tx.skips_proof {
       proved require every id: Int, revision: Int, profile: Profile {

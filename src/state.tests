@@ -1,5 +1,5 @@
 // Each test breaks a rule in `State.rules` on purpose, so that it's noticed if one is weakened.
-import ./profile { GroundHeight }
+import ./profile { GroundHeight, Tower }
 import ./samples
 
 fn is_allowed(before: State, make_edit: fn(edit State)) -> Bool {
@@ -38,4 +38,36 @@ fn may_become(revision: Int, hill: GroundHeight) -> Bool {
 test "an edited profile gets a higher revision" {
   expect may_become(3, 60) and may_become(2, 50)
   expect not may_become(2, 60) and not may_become(1, 60) and not may_become(1, 50)
+}
+
+fn link_with(profile: Profile, revision: Int) -> Link {
+  Link { name: "ridge", revision, profile: Frozen.of(profile) }
+}
+
+// Returns whether the rules let a link that has one profile, or a new link, be given another.
+fn may_store(was: Profile?, now: Profile) -> Bool {
+  var before = State {}
+  if was is some(profile) {
+    before.links.insert(1, link_with(profile, revision: 1))
+    before.last_id = 1
+  }
+
+  is_allowed(before, state => {
+    state.links.put(1, link_with(now, revision: 2))
+    state.last_id = 1
+  })
+}
+
+test "new terrain has no ground below -500 m" {
+  ground_m: GroundHeight = each(-500, -500.01)
+  tower = Tower { ground_m, antenna_m: 30 }
+  low = each(
+    samples.ridge(hill: ground_m),
+    Profile { ..samples.ridge(), tower_a: tower },
+    Profile { ..samples.ridge(), tower_b: tower },
+  )
+
+  was: Profile? = each(none, some(samples.ridge()), some(samples.ridge(hill: -9_999)))
+  expect may_store(was, low) == (ground_m == -500)
+  expect may_store(low, Profile { ..low, tower_a: Tower { ..low.tower_a, antenna_m: 35 } })
 }
