@@ -19,6 +19,7 @@ None.
 13. Setting the antennas never changes the terrain, or undoes a survey that arrives at the same time.
 14. Of a profile that's accepted in feet, every point that was sent is stored, and each stored length is the nearest centimeter to the feet that were sent.
 15. A link's answers depend only on what's stored, and not on the unit that it came in.
+16. No survey with ground below -500 m is accepted, at a point or a tower. A link that's already stored with lower ground still loads and keeps its answers, and can be renamed, flagged, removed and given new antennas.
 
 ## Other rules
 - The register's range is 0.01 to 10.00. It starts at 0.01 because at 0 the bulge has no bound, so "one hundredth lower it fails" is true even of the best link.
@@ -28,7 +29,7 @@ None.
 - Only a planner flags a link, by hand.
 - A read that overlaps an edit answers for the register as it stood at one moment during that read, and names the revision. A read that starts after an edit was acknowledged always sees that edit.
 - A profile has 1 to 10,000 points, and a request that carries one, or that sets its antennas, may be 2 MB.
-- A link is up to 1,000 km long, its ground is within 10,000 m of sea level, its antennas are 0 to 10,000 m high, and its frequency is 1 to 1,000,000 MHz.
+- A link is up to 1,000 km long, a survey's ground is from -500 to 10,000 m, its antennas are 0 to 10,000 m high, and its frequency is 1 to 1,000,000 MHz.
 - A number with too many decimal places is refused, and never rounded. Feet may have two.
 - Those limits, and rule 1, apply to feet once they're rounded to the centimeter. So an antenna of -0.01 ft is accepted as 0.00 m. If two points round to the same distance, or one rounds onto a tower, the profile is refused, since no point may be dropped or moved.
 - A refusal of a profile in feet names its fields, and gives their ranges, in feet. One that mixes the units is refused as a profile in the unit that it seems to use more, so a length in the other is an unknown field.

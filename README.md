@@ -88,6 +88,8 @@ A foot is exactly 0.3048 m. Each length is rounded to the nearest centimeter, an
 
 Distances are from tower A, ground heights from sea level, and antenna heights from the tower's ground. Meters and feet may have two decimal places, and megahertz three. NOTES.md has the limits.
 
+A survey with any ground below -500 m gets 400, since no dry land is that low, and it's probably a map's code for "no data", such as -9999 m. **A code above that limit, such as -999 ft, is taken as ground,** and can make a link look safer than it is. Over water, the ground is the water's surface, and not its bed. A link that was stored with lower ground keeps it, and its answers, until its next survey.
+
 ## The rule
 A point that is d1 and d2 from the towers, on a link of length D, is clear at a factor k if
 
@@ -121,6 +123,7 @@ where the beam is the straight line between the antennas. At k = 0 no point is c
 **Edits** (src/state.stet, src/links.stet):
 - No route can change a profile without raising its revision, or give a link an id that was used before. So once an id and revision have stood for a profile, they never stand for another, even after a removal.
 - Adding a link or replacing its profile stores the profile that was sent, or the one that's made from its feet. No write changes another link, and a rename or a flag keeps the revision.
+- No route can store ground below -500 m, except by leaving a link's terrain as it was. A survey that has any is never accepted, even if it's the link's own.
 - Setting the antennas stores the heights that were sent, and raises the revision. It leaves the rest of the profile, the name and the flag alone.
 - A survey, new antennas, a rename, a flag or a removal goes ahead only if its `If-Match` allows the revision that the link is at when it's saved. Otherwise the link stays as it was. So two surveys can't both replace the same revision.
 - An `If-Match` allows a revision only if it's `*`, or lists that revision in quotes (src/if_match.stet). That a listed revision is always allowed is only tested.
@@ -142,7 +145,7 @@ where the beam is the straight line between the antennas. At k = 0 no point is c
 - **At time and memory.** The proofs say that a reply is right if there is one, and not that the server has the time or the memory to give it.
 
 ### Checked at run time
-- Whenever a profile is read or made: its distances strictly increase and lie between the towers, and it's within the limits in NOTES.md. So is a name's length. Feet are checked as they'll be once they're rounded.
+- Whenever a profile is read or made: its distances strictly increase and lie between the towers, and it's within the limits in NOTES.md, except that a stored one's ground may go down to -10,000 m. A name's length is checked too. Feet are checked as they'll be once they're rounded.
 - At every write: the register has at most 10,000 links.
 
 ### Only tested
@@ -151,6 +154,7 @@ where the beam is the straight line between the antennas. At k = 0 no point is c
 - Of twenty surveys sent at once for one revision, exactly one is accepted. A survey isn't undone by antennas that race it. A 404 or a 400 comes before a 412, and a repeated write gets its first reply.
 - Valid requests are accepted, a rename or a flag sets what was sent, and the JSON and the spreadsheet's cells show the right values. Generated runs of edits and power failures compare those replies with a plain list of links.
 - A link gets the same replies whichever unit it came in. A profile that mixes the units is refused, and a refusal names a field as it was sent.
+- A link that an earlier release stored with ground below -500 m still loads, and keeps its answers.
 - The limits in NOTES.md, at their edges. The scripts in test/ send the built server the largest profiles and bodies, and fill its register.
 - A register that fills the server's memory is loaded again after a restart, and one of large profiles is still listed and downloaded in full.
 

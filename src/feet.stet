@@ -1,15 +1,16 @@
 // A profile as it's sent in feet, and its conversion to the meters that the register keeps. These
 // types refuse just the profiles whose rounded meters would be refused, but under their own names.
 import json { Json }
+import ./meters { GroundInMeters }
 import ./profile {
-  AntennaHeight, Distance, Frequency, GroundHeight, Meters, Point, Profile, Tower, max_points,
+  AntennaHeight, Distance, Frequency, Meters, NewProfile, Point, Profile, Tower, max_points,
 }
 
 pub type Feet = Decimal(2)
 
-// These are the feet that round to a Distance, a GroundHeight and an AntennaHeight.
+// These are the feet that round to a Distance, a GroundInMeters and an AntennaHeight.
 pub type DistanceInFeet = Feet where 0.02 <= it <= 3_280_839.91
-pub type GroundInFeet = Feet where -32_808.41 <= it <= 32_808.41
+pub type GroundInFeet = Feet where -1_640.43 <= it <= 32_808.41
 pub type AntennaInFeet = Feet where -0.01 <= it <= 32_808.41
 
 // Whether `rounded` is the nearest centimeter to these feet, and of two that are as near, the one
@@ -32,7 +33,7 @@ fn to_meters(length: Feet) -> Meters {
 pub proof fn limits_agree(length: Feet, rounded: Meters) {
   require rounds_to(length, rounded)
   claim (DistanceInFeet.of(length) is none) == (Distance.of(rounded) is none)
-  claim (GroundInFeet.of(length) is none) == (GroundHeight.of(rounded) is none)
+  claim (GroundInFeet.of(length) is none) == (GroundInMeters.of(rounded) is none)
   claim (AntennaInFeet.of(length) is none) == (AntennaHeight.of(rounded) is none)
 }
 
@@ -78,7 +79,7 @@ fn PointInFeet.in_meters(self) -> Point {
   Point { distance_m: to_meters(@distance_ft), ground_m: to_meters(@ground_ft) }
 }
 
-pub fn ProfileInFeet.in_meters(self) -> Profile {
+pub fn ProfileInFeet.in_meters(self) -> NewProfile {
   claim never panics
   claim @is_kept_as(result)
 

@@ -6,7 +6,8 @@ import server/rules
 import server/verbs { Verbs }
 import ./feet { ProfileInFeet }
 import ./if_match { Condition }
-import ./profile { Antennas, Profile }
+import ./meters { ProfileInMeters }
+import ./profile { Antennas, NewProfile, Profile }
 import ./rows
 import ./state { database, Link, Name, State }
 import ./units
@@ -31,27 +32,33 @@ fn saved(id: Int, link: Link) -> Saved {
   Saved { id, name: link.name, revision: link.revision, flagged: link.is_flagged }
 }
 
-data NewLink is Json { name: Name, profile: Profile }
+data NewLink { name: Name, profile: NewProfile }
+data NewLinkInMeters is Json { name: Name, profile: ProfileInMeters }
 data NewLinkInFeet is Json { name: Name, profile: ProfileInFeet }
 
-fn read_new_link(in_meters: Later<NewLink>, in_feet: Later<NewLinkInFeet>) -> NewLink {
+fn read_new_link(in_meters: Later<NewLinkInMeters>, in_feet: Later<NewLinkInFeet>) -> NewLink {
   claim if succeeds {
-    (any Later<NewLink>.read(_) returned sent { result == sent })
+    (any Later<NewLinkInMeters>.read(_) returned sent {
+      result.name == sent.name and sent.profile.is_kept_as(result.profile)
+    })
       or any Later<NewLinkInFeet>.read(_) returned sent {
         result.name == sent.name and sent.profile.is_kept_as(result.profile)
       }
   }
 
-  units.read_either(in_meters, in_feet, sent => {
-    NewLink { name: sent.name, profile: sent.profile.in_meters() }
-  })
+  units.read_either(
+    in_meters,
+    in_feet,
+    sent => NewLink { name: sent.name, profile: sent.profile.to_profile() },
+    sent => NewLink { name: sent.name, profile: sent.profile.in_meters() },
+  )
 }
 
 fn add(
   _: Anyone<NoLimit>,
   request: Request,
   in_feet: Later<NewLinkInFeet>,
-  in_meters: Later<NewLink>,
+  in_meters: Later<NewLinkInMeters>,
 ) -> Response {
   new = read_new_link(in_meters, in_feet)
   database.write(request, rules.no_caller(), (state, _) => {
@@ -84,13 +91,13 @@ fn show(_: Anyone, request: Request, id: Int) -> Details {
   }
 }
 
-fn read_survey(in_meters: Later<Profile>, in_feet: Later<ProfileInFeet>) -> Profile {
+fn read_survey(in_meters: Later<ProfileInMeters>, in_feet: Later<ProfileInFeet>) -> NewProfile {
   claim if succeeds {
-    (any Later<Profile>.read(_) returned sent { result == sent })
+    (any Later<ProfileInMeters>.read(_) returned sent { sent.is_kept_as(result) })
       or any Later<ProfileInFeet>.read(_) returned sent { sent.is_kept_as(result) }
   }
 
-  units.read_either(in_meters, in_feet, sent => sent.in_meters())
+  units.read_either(in_meters, in_feet, sent => sent.to_profile(), sent => sent.in_meters())
 }
 
 fn replace_profile(
@@ -98,7 +105,7 @@ fn replace_profile(
   request: Request,
   id: Int,
   in_feet: Later<ProfileInFeet>,
-  in_meters: Later<Profile>,
+  in_meters: Later<ProfileInMeters>,
 ) -> Response {
   surveyed = read_survey(in_meters, in_feet)
   condition = if_match.condition_of(request)

@@ -143,7 +143,7 @@ fn profile_with(path: Str, value: Str) -> Text {
 data Measurement { path: Text, ends: List<Text>, refused: List<Text> }
 
 fn ground_at(path: Str) -> Measurement {
-  Measurement { path, ends: ["-10000.00", "10000.00"], refused: ["-10000.01", "10000.01", "5.001"] }
+  Measurement { path, ends: ["-500.00", "10000.00"], refused: ["-500.01", "10000.01", "5.001"] }
 }
 
 fn antenna_at(path: Str) -> Measurement {
@@ -1331,10 +1331,10 @@ test "points that round to one distance, or onto a tower, are refused and never 
 }
 
 // A length's lowest and highest values in feet, each with its meters, and one step past each.
-table LimitInFeet | lowest: (Str, Str)         | highest: (Str, Str)          | past: (Str, Str) {
-  length          | ("0.05", "0.02")           | ("3280839.91", "1000000.00") | ("0.01", "3280839.92")
-  ground          | ("-32808.41", "-10000.00") | ("32808.41", "10000.00")     | ("-32808.42", "32808.42")
-  antenna         | ("-0.01", "0.00")          | ("32808.41", "10000.00")     | ("-0.02", "32808.42")
+table LimitInFeet | lowest: (Str, Str)      | highest: (Str, Str)          | past: (Str, Str) {
+  length          | ("0.05", "0.02")        | ("3280839.91", "1000000.00") | ("0.01", "3280839.92")
+  ground          | ("-1640.43", "-500.00") | ("32808.41", "10000.00")     | ("-1640.44", "32808.42")
+  antenna         | ("-0.01", "0.00")       | ("32808.41", "10000.00")     | ("-0.02", "32808.42")
 }
 
 test "the limits apply to the rounded meters, and a refusal names the field in feet" {

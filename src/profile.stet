@@ -4,7 +4,8 @@ import json { Json }
 pub type Meters = Decimal(2)
 pub type Megahertz = Decimal(3)
 
-// These bounds are well beyond any real link.
+// These bounds are well beyond any real link. A new survey's ground has narrower ones, but links
+// that were stored under these still have to load.
 pub type Distance = Meters where 0.01 <= it <= 1_000_000
 pub type GroundHeight = Meters where -10_000 <= it <= 10_000
 pub type AntennaHeight = Meters where 0 <= it <= 10_000
@@ -49,6 +50,9 @@ pub fn Profile.has_plausible_ground(self) -> Bool {
     and @tower_b.ground_m >= -500
     and @points.all(point => point.ground_m >= -500)
 }
+
+// The profile of a new link or a new survey.
+pub type NewProfile = Profile where it.has_plausible_ground()
 
 // Whether the two are the same in everything but their antennas' heights.
 pub fn Profile.has_terrain_of(self, other: Profile) -> Bool {

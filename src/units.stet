@@ -4,21 +4,24 @@ import server/http { Input, Later }
 
 // Meters are tried first, so that they cost nothing extra. If neither unit fits, the refusal is for
 // the one that the body seems to use more.
-pub fn read_either<M: Input + Owned, F: Input>(
+pub fn read_either<M: Input, F: Input, R: Owned>(
   meters: Later<M>,
   feet: Later<F>,
-  convert: fn(F) -> M,
-) -> M {
-  meters.read() catch as_meters {
+  from_meters: fn(M) -> R,
+  from_feet: fn(F) -> R,
+) -> R {
+  in_meters = meters.read() catch as_meters {
     feet_count = count_lengths(as_meters, "_ft")
     if feet_count == 0 { fail as_meters }
 
-    sent = feet.read() catch as_feet {
+    in_feet = feet.read() catch as_feet {
       fail if count_lengths(as_feet, "_m") < feet_count { as_feet } else { as_meters }
     }
 
-    convert(sent)
+    return from_feet(in_feet)
   }
+
+  from_meters(in_meters)
 }
 
 const length_names: List<Text> = ["length", "ground", "antenna", "distance"]
