@@ -1378,6 +1378,41 @@ test "a profile that has one length in the other unit is refused by that name" {
   })
 }
 
+// Gives a profile this many points, `step` apart, that each have their ground in both units.
+fn with_both_grounds(profile_json: Str, distance_name: Str, step: Int, point_count: Int) -> Text {
+  points = List.filled_by(point_count, i => {
+    "\{\"{distance_name}\":{step * (i + 1)},\"ground_m\":50,\"ground_ft\":164}"
+  })
+
+  profile_json.cut('[').0 + "[{points.join(",")}]}"
+}
+
+test "a stray length on every point is refused by that name, however many points there are" {
+  with_server(() => {
+    add_ridge()
+    for point_count in [64, 65, 66, 10_000] {
+      ridge = with_both_grounds(ridge_json(), "distance_m", step: 3, point_count)
+      expect_bad_survey(ridge, "points[0].ground_ft", "isn't a known field")
+      mesa = with_both_grounds(mesa_json(), "distance_ft", step: 13, point_count)
+      expect_bad_survey(mesa, "points[0].ground_m", "isn't a known field")
+    }
+
+    expect listed_ids("") == [1] and is_stored(1, revision: 1, samples.ridge())
+  })
+}
+
+test "a profile that has every length in both units is read in meters" {
+  with_server(() => {
+    add_ridge()
+    var both = ridge_json()
+    for name in ["length", "ground", "antenna", "distance"] {
+      both = both.replace("\"{name}_m\"", "\"{name}_ft\":100,\"{name}_m\"")
+    }
+
+    expect_bad_survey(both, "length_ft", "isn't a known field")
+  })
+}
+
 test "a profile's other mistakes are told in its own unit" {
   with_server(() => {
     add_ridge()
