@@ -1413,6 +1413,58 @@ test "a profile that has every length in both units is read in meters" {
   })
 }
 
+// The units that a length is given in, and what ends its names.
+table Given   | suffixes: List<Text> {
+  only_meters | ["_m"]
+  only_feet   | ["_ft"]
+  both        | ["_m", "_ft"]
+}
+
+// The two lengths of a tower or a point.
+type Pair = (Given, Given)
+
+type RunSize = Int where 1 <= it <= 300  // well past the problems that one refusal lists
+
+// Each is that many points in a row, all given alike.
+type Runs = List<(RunSize, Pair)> where 1 <= it.size <= 3
+
+// Returns the JSON of an object's lengths, without its braces, and adds their paths to `fields`.
+fn lengths_json(edit fields: List<Text>, path: Str, lengths: [(Str, Given)], value: Int) -> Text {
+  names = lengths.flat_map(((name, given)) => given.suffixes.map(suffix => name + suffix))
+  for name in names { fields.push(path + name) }
+  names.map(name => "\"{name}\":{value}").join(",")
+}
+
+test "any mixed profile is refused for its first length in the unit that it isn't read in" (
+  length: Given,
+  towers: (Pair, Pair),
+  runs: Runs,
+) {
+  var fields = List<Text>(), points = List<Text>()
+  var text = `{"frequency_mhz":6000,` + lengths_json(edit fields, "", [("length", length)], 40_000)
+  for (name, (ground, antenna)) in [("tower_a", towers.0), ("tower_b", towers.1)] {
+    tower = lengths_json(edit fields, "{name}.", [("ground", ground), ("antenna", antenna)], 30)
+    text.add(",\"{name}\":\{{tower}}")
+  }
+
+  for at, (distance, ground) in runs.flat_map(((size, pair)) => List.filled(size, pair)) {
+    lengths = [("distance", distance), ("ground", ground)]
+    points.push("\{" + lengths_json(edit fields, "points[{at}].", lengths, at + 1) + "}")
+  }
+
+  text.add(",\"points\":[{points.join(",")}]}")
+  feet_count = fields.count(field => field.ends_with("_ft"))
+  other_unit = if feet_count > fields.size - feet_count { "_m" } else { "_ft" }
+  with_server(() => {
+    add_ridge()
+    if fields.first_where(field => field.ends_with(other_unit)) is some(stray) {
+      expect_bad_survey(text, stray, "isn't a known field")
+    } else {
+      expect put_profile(1, text).status() == 200 and add_profile(text).status() == 201
+    }
+  })
+}
+
 test "a profile's other mistakes are told in its own unit" {
   with_server(() => {
     add_ridge()
