@@ -32,7 +32,7 @@ None.
 - A link is up to 1,000 km long, a survey's ground is from -500 to 10,000 m, its antennas are 0 to 10,000 m high, and its frequency is 1 to 1,000,000 MHz.
 - A number with too many decimal places is refused, and never rounded. Feet may have two.
 - Those limits, and rule 1, apply to feet once they're rounded to the centimeter. So an antenna of -0.01 ft is accepted as 0.00 m. If two points round to the same distance, or one rounds onto a tower, the profile is refused, since no point may be dropped or moved.
-- A refusal of a profile in feet names its fields, and gives their ranges, in feet. One that mixes the units is refused as a profile in the unit that it seems to use more, so a length in the other is an unknown field.
+- A profile is read in feet if it has more lengths in feet than in meters, and otherwise in meters. A length in the other unit is an unknown field. A refusal of a profile in feet names its fields, and gives their ranges, in feet.
 - A name has 1 to 200 characters, counted as Unicode code points, and two links may share one.
 - The register holds 10,000 links, and one more gets 409.
 - In a list, obstructed links come first, then higher factors, and ties are in order of id.

@@ -70,7 +70,7 @@ A new link's profile, or a new survey, may be in feet, with `_ft` in place of ev
 
     {"id":2,"name":"Mesa","revision":1,"flagged":false,"status":"clears","critical_k":0.85,"obstacle":{"distance_m":19964.40,"ground_m":49.99}}
 
-A foot is exactly 0.3048 m. Each length is rounded to the nearest centimeter, and an exact half goes away from zero. A profile that mixes the units gets 400. Only the meters are kept, so every reply is in meters, and so are the requests for plans and for setting the antennas.
+A foot is exactly 0.3048 m. Each length is rounded to the nearest centimeter, and an exact half goes away from zero. A profile is read in feet if it has more lengths in feet than in meters, and otherwise in meters. One that mixes the units gets 400, for a length in the other unit. Only the meters are kept, so every reply is in meters, and so are the requests for plans and for setting the antennas.
 
 | Route | What it does |
 |-|-|

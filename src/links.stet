@@ -1,7 +1,7 @@
 // The routes that add, show, edit and remove links.
 import error
 import json { Json }
-import server/http { Anyone, Created, Later, NoLimit, Reply, Request, Response }
+import server/http { Anyone, Body, Created, Later, NoLimit, Reply, Request, Response }
 import server/rules
 import server/verbs { Verbs }
 import ./feet { ProfileInFeet }
@@ -36,7 +36,11 @@ data NewLink { name: Name, profile: NewProfile }
 data NewLinkInMeters is Json { name: Name, profile: ProfileInMeters }
 data NewLinkInFeet is Json { name: Name, profile: ProfileInFeet }
 
-fn read_new_link(in_meters: Later<NewLinkInMeters>, in_feet: Later<NewLinkInFeet>) -> NewLink {
+fn read_new_link(
+  body: Body,
+  in_meters: Later<NewLinkInMeters>,
+  in_feet: Later<NewLinkInFeet>,
+) -> NewLink {
   claim if succeeds {
     (any Later<NewLinkInMeters>.read(_) returned sent {
       result.name == sent.name and sent.profile.is_kept_as(result.profile)
@@ -47,6 +51,8 @@ fn read_new_link(in_meters: Later<NewLinkInMeters>, in_feet: Later<NewLinkInFeet
   }
 
   units.read_either(
+    body,
+    ["profile"],
     in_meters,
     in_feet,
     sent => NewLink { name: sent.name, profile: sent.profile.to_profile() },
@@ -57,10 +63,11 @@ fn read_new_link(in_meters: Later<NewLinkInMeters>, in_feet: Later<NewLinkInFeet
 fn add(
   _: Anyone<NoLimit>,
   request: Request,
+  body: Body,
   in_feet: Later<NewLinkInFeet>,
   in_meters: Later<NewLinkInMeters>,
 ) -> Response {
-  new = read_new_link(in_meters, in_feet)
+  new = read_new_link(body, in_meters, in_feet)
   database.write(request, rules.no_caller(), (state, _) => {
     // The profile that was sent is saved under a new id, and no other link changes.
     claim state.links.differs_only_at(old state.links, state.last_id)
@@ -91,23 +98,35 @@ fn show(_: Anyone, request: Request, id: Int) -> Details {
   }
 }
 
-fn read_survey(in_meters: Later<ProfileInMeters>, in_feet: Later<ProfileInFeet>) -> NewProfile {
+fn read_survey(
+  body: Body,
+  in_meters: Later<ProfileInMeters>,
+  in_feet: Later<ProfileInFeet>,
+) -> NewProfile {
   claim if succeeds {
     (any Later<ProfileInMeters>.read(_) returned sent { sent.is_kept_as(result) })
       or any Later<ProfileInFeet>.read(_) returned sent { sent.is_kept_as(result) }
   }
 
-  units.read_either(in_meters, in_feet, sent => sent.to_profile(), sent => sent.in_meters())
+  units.read_either(
+    body,
+    [],
+    in_meters,
+    in_feet,
+    sent => sent.to_profile(),
+    sent => sent.in_meters(),
+  )
 }
 
 fn replace_profile(
   _: Anyone<NoLimit>,
   request: Request,
   id: Int,
+  body: Body,
   in_feet: Later<ProfileInFeet>,
   in_meters: Later<ProfileInMeters>,
 ) -> Response {
-  surveyed = read_survey(in_meters, in_feet)
+  surveyed = read_survey(body, in_meters, in_feet)
   condition = if_match.condition_of(request)
   database.write(request, rules.no_caller(), (state, _) => {
     // If the link is at a revision that's allowed, it gets the profile that was sent and the next

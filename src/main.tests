@@ -1435,11 +1435,7 @@ fn lengths_json(edit fields: List<Text>, path: Str, lengths: [(Str, Given)], val
   names.map(name => "\"{name}\":{value}").join(",")
 }
 
-test "any mixed profile is refused for its first length in the unit that it isn't read in" (
-  length: Given,
-  towers: (Pair, Pair),
-  runs: Runs,
-) {
+fn expect_read_in_commoner_unit(length: Given, towers: (Pair, Pair), runs: Runs) {
   var fields = List<Text>(), points = List<Text>()
   var text = `{"frequency_mhz":6000,` + lengths_json(edit fields, "", [("length", length)], 40_000)
   for (name, (ground, antenna)) in [("tower_a", towers.0), ("tower_b", towers.1)] {
@@ -1463,6 +1459,22 @@ test "any mixed profile is refused for its first length in the unit that it isn'
       expect put_profile(1, text).status() == 200 and add_profile(text).status() == 201
     }
   })
+}
+
+test "any mixed profile is refused for its first length in the unit that it isn't read in" (
+  length: Given,
+  towers: (Pair, Pair),
+  runs: Runs,
+) {
+  expect_read_in_commoner_unit(length, towers, runs)
+}
+
+fn each_unit() -> Given { each(:only_meters, :only_feet) }
+
+fn each_pair() -> Pair { (each_unit(), each_unit()) }
+
+test "each of a short profile's lengths counts toward its unit" {
+  expect_read_in_commoner_unit(each_unit(), (each_pair(), each_pair()), [(1, each_pair())])
 }
 
 test "a profile's other mistakes are told in its own unit" {

@@ -1,21 +1,21 @@
 // Reads a body whose profile may be in meters or in feet.
-import error
-import server/http { Input, Later }
+import json
+import server/http { Body, Input, Later }
 
-// Meters are tried first, so that they cost nothing extra. If neither unit fits, the refusal is for
-// the one that the body seems to use more.
+// A profile is read in feet if it has more lengths in feet than in meters, and otherwise in meters.
+// One that fits either unit has no lengths in the other, so they're only counted for a refusal.
+// `path` has the names that lead from the top of the body to the profile.
 pub fn read_either<M: Input, F: Input, R: Owned>(
+  body: Body,
+  path: [Str],
   meters: Later<M>,
   feet: Later<F>,
   from_meters: fn(M) -> R,
   from_feet: fn(F) -> R,
 ) -> R {
   in_meters = meters.read() catch as_meters {
-    feet_count = count_lengths(as_meters, "_ft")
-    if feet_count == 0 { fail as_meters }
-
     in_feet = feet.read() catch as_feet {
-      fail if count_lengths(as_feet, "_m") < feet_count { as_feet } else { as_meters }
+      fail if is_in_feet(body, path) { as_feet } else { as_meters }
     }
 
     return from_feet(in_feet)
@@ -24,13 +24,37 @@ pub fn read_either<M: Input, F: Input, R: Owned>(
   from_meters(in_meters)
 }
 
+// A body that repeats a name or is nested deeply still has lengths to count.
+const lenient = json.Options { allow_duplicates: true, keep_deeper_raw: true }
+
+fn is_in_feet(body: Body, path: [Str]) -> Bool {
+  // A body that isn't JSON has no lengths, and gets the same refusal in both units.
+  document = json.parse_with(body.bytes, lenient) catch _ { return false }
+  var profile = document.root()
+  for name in path { profile = profile.at(name) }
+  count_lengths(profile, "_ft") > count_lengths(profile, "_m")
+}
+
+fn count_lengths(profile: json.Node, suffix: Str) -> Int {
+  var count = 0
+  for part in [profile, profile.at("tower_a"), profile.at("tower_b")] {
+    count += count_own_lengths(part, suffix)
+  }
+
+  for point in profile.at("points").as_list() else json.no_items {
+    count += count_own_lengths(point, suffix)
+  }
+
+  count
+}
+
 const length_names: List<Text> = ["length", "ground", "antenna", "distance"]
 
-// Counts the lengths with this suffix that a refusal lists as unknown. It lists only the first
-// hundred of a body's problems.
-fn count_lengths(refusal: error.Error, suffix: Str) -> Int {
-  refusal.problems().count(problem => {
-    name = problem.field.split('.').last()?.strip_suffix(suffix) else return false
-    problem.kind is :unknown and length_names.has(name)
-  })
+fn count_own_lengths(object: json.Node, suffix: Str) -> Int {
+  var count = 0
+  for member in object.as_object() else json.no_members {
+    if member.name.strip_suffix(suffix) is some(name) and length_names.has(name) { count += 1 }
+  }
+
+  count
 }
