@@ -1330,6 +1330,42 @@ test "points that round to one distance, or onto a tower, are refused and never 
   })
 }
 
+fn ridge_at(distances: [Str]) -> Text {
+  profile_at(distances).replace(`"length_m":1000`, `"length_m":40000`)
+}
+
+test "a refusal names the first point that's misplaced, and the rule that it breaks" {
+  with_server(() => {
+    add_ridge()
+    var distances = List.filled_by(10_000, i => "{3 * (i + 1)}")
+    distances[7_000] = "21000"
+    repeated = ridge_at(distances.map(distance => distance[..]))
+    refusals: List<(Text, Text, Text)> = [
+      (repeated, "points[7000].distance_m", "strictly increase"),
+      (ridge_at(["5000", "45000", "20000"]), "points[1].distance_m", "between the two towers"),
+      (ridge_at(["5000", "20000", "10000"]), "points[2].distance_m", "strictly increase"),
+      (mesa_at(["100", "1000", "1000.01"]), "points[2].distance_ft", "strictly increase"),
+      (mesa_at(["100", "130999.99"]), "points[1].distance_ft", "between the two towers"),
+    ]
+
+    for (survey, field, reason) in refusals { expect_bad_survey(survey, field, reason) }
+    expect listed_ids("") == [1] and is_stored(1, revision: 1, samples.ridge())
+  })
+}
+
+test "a missing, unknown or out-of-range field is reported before a misplaced point" {
+  with_server(() => {
+    add_ridge()
+    for (survey, unit) in [(ridge_at(["9", "9", "777"]), "m"), (mesa_at(["9", "9", "777"]), "ft")] {
+      (last, field) = ("\"distance_{unit}\":777", "points[2].distance_{unit}")
+      missing = survey.replace("{last},", "").replace(",{last}", "")
+      expect_bad_survey(missing, field, "is needed")
+      expect_bad_survey(survey.replace("777", `777,"x":1`), "points[2].x", "isn't a known field")
+      expect_bad_survey(survey.replace("777", "0"), field, "must be 0.0")
+    }
+  })
+}
+
 // A length's lowest and highest values in feet, each with its meters, and one step past each.
 table LimitInFeet | lowest: (Str, Str)      | highest: (Str, Str)          | past: (Str, Str) {
   length          | ("0.05", "0.02")        | ("3280839.91", "1000000.00") | ("0.01", "3280839.92")
