@@ -1353,6 +1353,37 @@ test "a refusal names the first point that's misplaced, and the rule that it bre
   })
 }
 
+// A distance in tenths of a link's length, so that points often repeat, or reach tower B.
+type Tenths = Int where 1 <= it <= 11
+
+type Places = List<Tenths> where 1 <= it.size <= 8
+
+// A profile is accepted or refused as a whole, so its first misplaced point is the one that ends
+// the shortest beginning of it that's refused.
+test "any misplaced point is named once every point before it is in place" (
+  drawn: Places,
+  is_sorted: Bool,
+  unit: Unit,
+) {
+  places = if is_sorted { drawn.sorted() } else { drawn }
+  is_valid = List.filled_by(places.size, last => {
+    places[..=last] == Set.of(places[..=last]).keys().filter(place => place < 10).sorted()
+  })
+
+  distances = places.map(place => "{place * if unit is :feet { 13_100 } else { 4_000 }}")
+  listed = distances.map(distance => distance[..])
+  (survey, suffix) = if unit is :feet { (mesa_at(listed), "ft") } else { (ridge_at(listed), "m") }
+  with_server(() => {
+    add_ridge()
+    if is_valid.find(false) is some(at) {
+      reason = if places[at] >= 10 { "between the two towers" } else { "strictly increase" }
+      expect_bad_survey(survey, "points[{at}].distance_{suffix}", reason)
+    } else {
+      expect put_profile(1, survey).status() == 200 and add_profile(survey).status() == 201
+    }
+  })
+}
+
 test "a missing, unknown or out-of-range field is reported before a misplaced point" {
   with_server(() => {
     add_ridge()
