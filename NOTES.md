@@ -33,6 +33,7 @@ None.
 - A number with too many decimal places is refused, and never rounded. Feet may have two.
 - Those limits, and rule 1, apply to feet once they're rounded to the centimeter. So an antenna of -0.01 ft is accepted as 0.00 m. If two points round to the same distance, or one rounds onto a tower, the profile is refused, since no point may be dropped or moved.
 - A profile is read in feet if it has more lengths in feet than in meters, and otherwise in meters. A length in the other unit is an unknown field. A refusal of a profile in feet names its fields, and gives their ranges, in feet.
+- A refusal for a misplaced point has, in `field`, the distance of the first point, in the order sent, that isn't beyond the one before it or isn't short of tower B. It's named in the unit that was sent, counted from 0, and begins with `profile.` on `POST /links`. The message says which rule was broken. A field that's missing, unknown or out of range is reported first.
 - A name has 1 to 200 characters, counted as Unicode code points, and two links may share one.
 - The register holds 10,000 links, and one more gets 409.
 - In a list, obstructed links come first, then higher factors, and ties are in order of id.

@@ -86,7 +86,7 @@ A foot is exactly 0.3048 m. Each length is rounded to the nearest centimeter, an
 | `GET /links.csv` | The same list as a spreadsheet, with the same filters |
 | `GET /healthz` | Says whether the server is up |
 
-Distances are from tower A, ground heights from sea level, and antenna heights from the tower's ground. Meters and feet may have two decimal places, and megahertz three. NOTES.md has the limits.
+Distances are from tower A, ground heights from sea level, and antenna heights from the tower's ground. Meters and feet may have two decimal places, and megahertz three. NOTES.md has the limits. Distances have to strictly increase, and be short of tower B. If they don't, the 400's `field` names the first that's out of place, counting from 0, as in `points[7000].distance_m`.
 
 A survey with any ground below -500 m gets 400, since no dry land is that low, and it's probably a map's code for "no data", such as -9999 m. **A code above that limit, such as -999 ft, is taken as ground,** and can make a link look safer than it is. Over water, the ground is the water's surface, and not its bed. A link that was stored with lower ground keeps it, and its answers, until its next survey.
 
@@ -118,7 +118,11 @@ where the beam is the straight line between the antennas. At k = 0 no point is c
 **A survey in feet** (src/feet.stet, src/links.stet):
 - The profile in meters has every point of the survey, in order, and the same frequency. Each length is the nearest centimeter to its feet, and an exact half goes away from zero.
 - The limits in feet allow exactly those lengths whose rounded meters are within the limits in meters.
-- Converting never overflows, and always gives a valid profile.
+- Converting never overflows, and never gives an invalid profile.
+
+**A misplaced point,** in meters or in rounded feet (src/placement.stet):
+- A survey whose fields are in range becomes a profile just if its distances strictly increase and are short of tower B.
+- Otherwise the point that's found is the first that's out of place, and it breaks the rule that's given for it. Putting those in the refusal is only tested.
 
 **Edits** (src/state.stet, src/links.stet):
 - No route can change a profile without raising its revision, or give a link an id that was used before. So once an id and revision have stood for a profile, they never stand for another, even after a removal.
@@ -145,7 +149,7 @@ where the beam is the straight line between the antennas. At k = 0 no point is c
 - **At time and memory.** The proofs say that a reply is right if there is one, and not that the server has the time or the memory to give it.
 
 ### Checked at run time
-- Whenever a profile is read or made: its distances strictly increase and lie between the towers, and it's within the limits in NOTES.md, except that a stored one's ground may go down to -10,000 m. A name's length is checked too. Feet are checked as they'll be once they're rounded.
+- Whenever a profile is loaded or made: its distances strictly increase and lie between the towers, and it's within the limits in NOTES.md, except that a stored one's ground may go down to -10,000 m. A name's length is checked too. Feet are checked as they'll be once they're rounded.
 - At every write: the register has at most 10,000 links.
 
 ### Only tested

@@ -1,7 +1,8 @@
 // A profile as it's sent in feet, and its conversion to the meters that the register keeps. These
-// types refuse just the profiles whose rounded meters would be refused, but under their own names.
+// types refuse just the lengths whose rounded meters would be refused, but under their own names.
 import json { Json }
 import ./meters { GroundInMeters }
+import ./placement
 import ./profile {
   AntennaHeight, Distance, Frequency, Meters, NewProfile, Point, Profile, Tower, max_points,
 }
@@ -40,20 +41,13 @@ pub proof fn limits_agree(length: Feet, rounded: Meters) {
 pub data TowerInFeet is Json { ground_ft: GroundInFeet, antenna_ft: AntennaInFeet }
 pub data PointInFeet is Json { distance_ft: DistanceInFeet, ground_ft: GroundInFeet }
 
-// Distances that differ in feet may round to the same centimeter, so these rules compare meters.
 pub data ProfileInFeet is Json {
   length_ft: DistanceInFeet,
   frequency_mhz: Frequency,
   tower_a: TowerInFeet,
   tower_b: TowerInFeet,
   points: List<PointInFeet>,
-}
-  where 1 <= points.size <= max_points, "must have 1 to 10,000 points",
-    every i in 1..points.size {
-      to_meters(points[i - 1].distance_ft) < to_meters(points[i].distance_ft)
-    }, "must have distances that strictly increase, once they're rounded to the centimeter",
-    every point in points { to_meters(point.distance_ft) < to_meters(length_ft) },
-    "must have every point between the two towers, once they're rounded to the centimeter"
+} where 1 <= points.size <= max_points, "must have 1 to 10,000 points"
 
 // Whether `kept` has this frequency and every one of these points, in order, and each of its
 // lengths is the nearest centimeter to the feet.
@@ -79,15 +73,23 @@ fn PointInFeet.in_meters(self) -> Point {
   Point { distance_m: to_meters(@distance_ft), ground_m: to_meters(@ground_ft) }
 }
 
+fn ProfileInFeet.kept_points(self) -> List<Point> { @points.map(point => point.in_meters()) }
+
+// Distances that differ in feet may round to the same centimeter, so it's the meters that have to
+// be in place.
 pub fn ProfileInFeet.in_meters(self) -> NewProfile {
   claim never panics
-  claim @is_kept_as(result)
+  claim succeeds == placement.are_in_place(@kept_points(), to_meters(@length_ft))
+  claim if succeeds { @is_kept_as(result) }
+  claim if fails misplaced { misplaced.is_first_of(@kept_points(), to_meters(@length_ft)) }
 
+  (points, length_m) = (@kept_points(), to_meters(@length_ft))
+  placement.check(points, length_m)
   Profile {
-    length_m: to_meters(@length_ft),
+    length_m,
     frequency_mhz: @frequency_mhz,
     tower_a: @tower_a.in_meters(),
     tower_b: @tower_b.in_meters(),
-    points: @points.map(point => point.in_meters()),
+    points,
   }
 }

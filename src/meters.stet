@@ -1,5 +1,6 @@
 // A profile as it's sent in meters. Its ground has a narrower range than a stored profile's.
 import json { Json }
+import ./placement
 import ./profile {
   AntennaHeight, Distance, Frequency, Meters, NewProfile, Point, Profile, Tower, max_points,
 }
@@ -16,12 +17,7 @@ pub data ProfileInMeters is Json {
   tower_a: TowerInMeters,
   tower_b: TowerInMeters,
   points: List<PointInMeters>,
-}
-  where 1 <= points.size <= max_points, "must have 1 to 10,000 points",
-    every i in 1..points.size { points[i - 1].distance_m < points[i].distance_m },
-    "must have distances that strictly increase",
-    every point in points { point.distance_m < length_m },
-    "must have every point between the two towers"
+} where 1 <= points.size <= max_points, "must have 1 to 10,000 points"
 
 // Whether `kept` has just these values, with every one of these points, in order.
 pub spec fn ProfileInMeters.is_kept_as(self, kept: Profile) -> Bool {
@@ -35,15 +31,23 @@ pub spec fn ProfileInMeters.is_kept_as(self, kept: Profile) -> Bool {
     }
 }
 
+fn ProfileInMeters.kept_points(self) -> List<Point> {
+  @points.map(point => Point { distance_m: point.distance_m, ground_m: point.ground_m })
+}
+
 pub fn ProfileInMeters.to_profile(self) -> NewProfile {
   claim never panics
-  claim @is_kept_as(result)
+  claim succeeds == placement.are_in_place(@kept_points(), @length_m)
+  claim if succeeds { @is_kept_as(result) }
+  claim if fails misplaced { misplaced.is_first_of(@kept_points(), @length_m) }
 
+  points = @kept_points()
+  placement.check(points, @length_m)
   Profile {
     length_m: @length_m,
     frequency_mhz: @frequency_mhz,
     tower_a: Tower { ground_m: @tower_a.ground_m, antenna_m: @tower_a.antenna_m },
     tower_b: Tower { ground_m: @tower_b.ground_m, antenna_m: @tower_b.antenna_m },
-    points: @points.map(point => Point { distance_m: point.distance_m, ground_m: point.ground_m }),
+    points,
   }
 }

@@ -1,6 +1,8 @@
 // Reads a body whose profile may be in meters or in feet.
+import error { Sentence }
 import json
 import server/http { Body, Input, Later }
+import ./placement { Misplaced }
 
 // A profile is read in feet if it has more lengths in feet than in meters, and otherwise in meters.
 // One that fits either unit has no lengths in the other, so they're only counted for a refusal.
@@ -10,18 +12,30 @@ pub fn read_either<M: Input, F: Input, R: Owned>(
   path: [Str],
   meters: Later<M>,
   feet: Later<F>,
-  from_meters: fn(M) -> R,
-  from_feet: fn(F) -> R,
+  from_meters: fn(M) -> R fails Misplaced,
+  from_feet: fn(F) -> R fails Misplaced,
 ) -> R {
   in_meters = meters.read() catch as_meters {
     in_feet = feet.read() catch as_feet {
       fail if is_in_feet(body, path) { as_feet } else { as_meters }
     }
 
-    return from_feet(in_feet)
+    return from_feet(in_feet) catch misplaced {
+      fail refusal(misplaced, path, "distance_ft", ", once they're rounded to the centimeter")
+    }
   }
 
-  from_meters(in_meters)
+  from_meters(in_meters) catch misplaced { fail refusal(misplaced, path, "distance_m") }
+}
+
+fn refusal(misplaced: Misplaced, path: [Str], name: Str, caveat: Literal = "") -> error.Error {
+  reason: Sentence = match misplaced.broken {
+    :increasing => "must be beyond the point before it, so that distances strictly increase{caveat}"
+    :between_towers => "must be short of tower B, so that points are between the two towers{caveat}"
+  }
+
+  profile = path.map(step => "{step}.").join("")
+  error.with_field(error.bad_request(reason), "{profile}points[{misplaced.at}].{name}")
 }
 
 // A body that repeats a name or is nested deeply still has lengths to count.
