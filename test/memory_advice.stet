@@ -13,6 +13,7 @@ pub data Register {
   point_count: Int,
   name: Text = "Ridge",
   has_keys: Bool = false,
+  flag_count: Int = 0,  // how many times link 1 is then flagged, each with a key
 }
 
 fn Register.advised_mb(self) -> Int { (2 * 20 * @link_count * @point_count).ceil_div(1_000_000) }
@@ -44,6 +45,10 @@ fn Register.fill(self, api: web.Client, caller_count: Int) {
   _ = tasks.map_index(@link_count, max_tasks: caller_count, i => {
     write(api, "POST", "/links", body, if @has_keys { "add-{i}" } else { none })
   })
+
+  _ = tasks.map_index(@flag_count, max_tasks: caller_count, i => {
+    write(api, "PATCH", "/links/1", `{"flagged":true}`, key: "flag-{i}")
+  })
 }
 
 data Report is Json { name: Text }
@@ -57,8 +62,8 @@ fn Register.check_lists(self, api: web.Client) {
   if rows != @link_count + 1 { panic("the spreadsheet isn't whole") }
 }
 
-// Fills the register. Then, before and after a crash, it's edited with a new key, and each caller
-// asks for the list and the spreadsheet `round_count` times.
+// Fills the register. Then, before and after a crash, the callers all work at once. In a round,
+// each sends a survey with a new key, and asks for the list and the spreadsheet.
 pub fn Register.check(self, caller_count: Int, round_count: Int) {
   Log.line("{@link_count} links of {@point_count} points, in {@advised_mb()} MB")
   url = settings.url("URL") else panic("URL isn't set")
@@ -66,9 +71,11 @@ pub fn Register.check(self, caller_count: Int, round_count: Int) {
   for run in 0..2 {
     server = @start()
     if run == 0 { @fill(api, caller_count) }
-    write(api, "PUT", "/links/1/profile", @profile_json(), key: "edit-{run}")
-    _ = tasks.map_index(caller_count, max_tasks: caller_count, _ => {
-      for _ in 0..round_count { @check_lists(api) }
+    _ = tasks.map_index(caller_count, max_tasks: caller_count, caller => {
+      for round in 0..round_count {
+        write(api, "PUT", "/links/1/profile", @profile_json(), key: "edit-{run}-{caller}-{round}")
+        @check_lists(api)
+      }
     })
 
     _ = exec.stop(server, :kill, 0s)
