@@ -20,6 +20,7 @@ None.
 14. Of a profile that's accepted in feet, every point that was sent is stored, and each stored length is the nearest centimeter to the feet that were sent.
 15. A link's answers depend only on what's stored, and not on the unit that it came in.
 16. No survey with ground below -500 m is accepted, at a point or a tower. A link that's already stored with lower ground still loads and keeps its answers, and can be renamed, flagged, removed and given new antennas.
+17. A register with the memory that README.md advises can be filled, edited, listed and downloaded, also after a restart.
 
 ## Other rules
 - The register's range is 0.01 to 10.00. It starts at 0.01 because at 0 the bulge has no bound, so "one hundredth lower it fails" is true even of the best link.
@@ -37,7 +38,7 @@ None.
 - A name has 1 to 200 characters, counted as Unicode code points, and two links may share one.
 - The register holds 10,000 links, and one more gets 409.
 - In a list, obstructed links come first, then higher factors, and ties are in order of id.
-- The list is sent whole. So a server whose memory is nearly full of links may answer 503 for a long list or spreadsheet, while single links can still be read and removed.
+- The list is sent whole. So a server with less memory than README.md advises may answer 503 for a long list or spreadsheet, while single links can still be read and removed.
 - On the list and the spreadsheet, a query parameter other than `flagged` and `fades_at` gets 400, with its name in `field`, and case matters. So does a filter that has an empty value, or none. A bare `?` is no filter.
 - On the antenna plans, a parameter that's unknown, empty, repeated or out of range gets 400, with its name in `field`, and so does a missing `k`. Those come before a missing link's 404, except for a limit that's below the present antenna, which can't be known without the link. The other routes ignore a query.
 - Every `PUT` of a profile or of the antennas makes a new revision, even if nothing differs, and earlier revisions aren't kept. Without `If-Match`, the later of two edits wins. A profile includes its antennas, so a later survey replaces heights that were set.

@@ -160,6 +160,7 @@ where the beam is the straight line between the antennas. At k = 0 no point is c
 - A link gets the same replies whichever unit it came in. A profile that mixes the units is refused, and a refusal names a field as it was sent.
 - A link that an earlier release stored with ground below -500 m still loads, and keeps its answers.
 - The limits in NOTES.md, at their edges. The scripts in test/ send the built server the largest profiles and bodies, and fill its register.
+- The advice on memory below, for ordinary registers and for those with the longest names, large profiles or many keys. slow/ tries the largest register, and the limit on an address's keys.
 - A register that fills the server's memory is loaded again after a restart, and one of large profiles is still listed and downloaded in full.
 
 ## Time and memory
@@ -167,4 +168,15 @@ Answers are kept in memory, so the first list after a restart works them all out
 
 Plans aren't kept. The slowest profile of 10,000 points that was tried took 0.15 s, and twenty such requests at once took 0.75 s on four cores.
 
-The server's memory limit is the machine's, the container's or `STET_MEMORY`. Allow twice what the register uses, which is about 20 bytes for each point. At three quarters of the limit, new links are refused, and a long list may be too.
+The server's memory limit is `STET_MEMORY`, or else the container's or the machine's. Give it this many megabytes, rounded up:
+
+    100 + links / 25 + points / 15,000 + keys / 125
+
+- `links` is the most links that the register will hold, and `points` is the most points that they'll have in all.
+- `keys` is the most writes with an `Idempotency-Key` in any 24 hours, from all callers.
+
+So 10,000 links of 640 points, all added in one day with a key each, need 100 + 400 + 427 + 80, which is `STET_MEMORY=1007M`. In a container, set `STET_MEMORY` too, and make the container's limit half as much again.
+
+**The sum allows for four callers at once,** each with one request at a time, whatever the links are named. With it, they can fill, edit, list and download the register, also after a restart. With more callers or less memory, a request may get 503 or 507.
+
+However much memory there is, an address gets 429 for a new key after 100,000 keys in a day. Its writes without a key still go ahead.

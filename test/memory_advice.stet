@@ -16,9 +16,19 @@ pub data Register {
   flag_count: Int = 0,  // how many times link 1 is then flagged, each with a key
 }
 
-fn Register.advised_mb(self) -> Int { (2 * 20 * @link_count * @point_count).ceil_div(1_000_000) }
+const readme: Str = embed "../README.md"
 
-fn Register.start(self) -> exec.Child {
+// The keys of the edits in `check` are left out, so this is a little under the advice.
+fn Register.advised_mb(self) -> Int {
+  if not readme.contains("100 + links / 25 + points / 15,000 + keys / 125") {
+    panic("README.md's sum isn't the one that's tested")
+  }
+
+  key_count = @flag_count + if @has_keys { @link_count } else { 0 }
+  100 + @link_count / 25 + @link_count * @point_count / 15_000 + key_count / 125
+}
+
+pub fn Register.start(self) -> exec.Child {
   start([
     exec.any_env("STET_MEMORY", "{@advised_mb()}M"),
     exec.EnvVar { name: "DATA", value: "data" },
@@ -40,7 +50,7 @@ fn write(api: web.Client, method: Str, path: Url, body: Str, key: Text?) {
   _ = api.request(path, web.Request { method, headers, body: :bytes("application/json", body.bytes) })
 }
 
-fn Register.fill(self, api: web.Client, caller_count: Int) {
+pub fn Register.fill(self, api: web.Client, caller_count: Int) {
   body = json.object().put("name", @name).raw("profile", @profile_json()).finish()
   _ = tasks.map_index(@link_count, max_tasks: caller_count, i => {
     write(api, "POST", "/links", body, if @has_keys { "add-{i}" } else { none })
