@@ -22,6 +22,8 @@ None.
 16. No survey with ground below -500 m is accepted, at a point or a tower. A link that's already stored with lower ground still loads and keeps its answers, and can be renamed, flagged, removed and given new antennas.
 17. A register with the memory that README.md advises can be filled, edited, listed and downloaded, also after a restart.
 
+Rules 5, 6 and 9 suppose that the data isn't put back to an earlier state. A restored copy, or a data file that was cut short after a crash, loses the later writes, and their ids and revisions are given out again. The server can't tell, so callers must then read their links again.
+
 ## Other rules
 - The register's range is 0.01 to 10.00. It starts at 0.01 because at 0 the bulge has no bound, so "one hundredth lower it fails" is true even of the best link.
 - A profile that fails even at 10.00 is accepted, and its link is reported as `obstructed`, with no factor.

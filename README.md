@@ -90,6 +90,20 @@ Distances are from tower A, ground heights from sea level, and antenna heights f
 
 A survey with any ground below -500 m gets 400, since no dry land is that low, and it's probably a map's code for "no data", such as -9999 m. **A code above that limit, such as -999 ft, is taken as ground,** and can make a link look safer than it is. Over water, the ground is the water's surface, and not its bed. A link that was stored with lower ground keeps it, and its answers, until its next survey.
 
+## Copying and restoring the data
+To take a copy, stop the server with Ctrl-C or SIGTERM, and wait for it to exit. Copy the whole data folder to a new name, and start the server again. Keep the copy on another disk or machine.
+
+    cp -a data data-copy
+
+To restore it, stop the server, put the copy in place of the whole folder, and start the server. Don't mix the two folders' files.
+
+    mv data data-replaced
+    cp -a data-copy data
+
+**A restored register gives out ids and revisions again.** It has lost every write since the copy, so link 2 at revision 1 can come to mean another link, or another profile. A `DELETE` or an edit that was meant for the earlier one then goes ahead, even with `If-Match`. The same happens if a data file is cut short after a crash, since the server may then start without its later writes. The server can't tell that either has happened.
+
+**So after either, callers must read their links again** before they write. They should drop every id, revision and answer that they've kept, and find their links in `GET /links`. They shouldn't retry an earlier write either, since the `Idempotency-Key` of a lost write is forgotten too.
+
 ## The rule
 A point that is d1 and d2 from the towers, on a link of length D, is clear at a factor k if
 
@@ -125,7 +139,7 @@ where the beam is the straight line between the antennas. At k = 0 no point is c
 - Otherwise the point that's found is the first that's out of place, and it breaks the rule that's given for it. Putting those in the refusal is only tested.
 
 **Edits** (src/state.stet, src/links.stet):
-- No route can change a profile without raising its revision, or give a link an id that was used before. So once an id and revision have stood for a profile, they never stand for another, even after a removal.
+- No route can change a profile without raising its revision, or give a link an id that was used before. So once an id and revision have stood for a profile, they never stand for another, even after a removal. That doesn't hold once the data is restored from a copy or cut short, as described above.
 - Adding a link or replacing its profile stores the profile that was sent, or the one that's made from its feet. No write changes another link, and a rename or a flag keeps the revision.
 - No route can store ground below -500 m, except by leaving a link's terrain as it was. A survey that has any is never accepted, even if it's the link's own.
 - Setting the antennas stores the heights that were sent, and raises the revision. It leaves the rest of the profile, the name and the flag alone.
@@ -143,7 +157,7 @@ where the beam is the straight line between the antennas. At k = 0 no point is c
 
 ### Where the proofs stop
 - **At the cache.** Its library makes no claim about what it returns. So "after an edit, no answer from an earlier revision is returned" is proved only if the cache keeps its keys apart and gives an answer back unchanged.
-- **At the store.** The proofs take its word for what it saves and reads, and that a read sees every edit that was acknowledged before it began.
+- **At the store.** The proofs take its word for what it saves and reads, and that a read sees every edit that was acknowledged before it began. They don't cover data that's put back to an earlier state.
 - **At the request.** Reading its body, query and headers is only tested. That includes telling feet from meters, which values are refused with 400, and what a refusal says.
 - **At the reply.** Writing it as JSON is only tested. So is all that `GET /links/:id` shows, and the id and revision that a write replies with.
 - **At time and memory.** The proofs say that a reply is right if there is one, and not that the server has the time or the memory to give it.
@@ -157,9 +171,10 @@ where the beam is the straight line between the antennas. At k = 0 no point is c
 - What was acknowledged outlasts a crash, and a refused edit changes nothing.
 - Of twenty surveys sent at once for one revision, exactly one is accepted. A survey isn't undone by antennas that race it. A 404 or a 400 comes before a 412, and a repeated write gets its first reply.
 - Valid requests are accepted, a rename or a flag sets what was sent, and the JSON and the spreadsheet's cells show the right values. Generated runs of edits and power failures compare those replies with a plain list of links.
-- A link gets the same replies whichever unit it came in. A profile that mixes the units is refused, and a refusal names a field as it was sent.
+- A link gets the same replies whichever unit it came in. A profile that mixes the units is refused in the one that it uses more, and a refusal names a field as it was sent.
 - A link that an earlier release stored with ground below -500 m still loads, and keeps its answers.
 - The limits in NOTES.md, at their edges. The scripts in test/ send the built server the largest profiles and bodies, and fill its register.
+- A copy that's taken and restored as described above has the register as it was.
 - The advice on memory below, for ordinary registers and for those with the longest names, large profiles or many keys. slow/ tries the largest register, and the limit on an address's keys.
 - A register that fills the server's memory is loaded again after a restart, and one of large profiles is still listed and downloaded in full.
 
