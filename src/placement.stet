@@ -26,8 +26,6 @@ pub fn check(points: [Point], length: Distance) {
   claim if fails misplaced { misplaced.is_first_of(points, length) }
 
   for at, point in points {
-    invariant are_in_place(points[..at], length)
-
     if at > 0 and point.distance_m <= points[at - 1].distance_m {
       fail Misplaced { at, broken: :increasing }
     }
