@@ -9,45 +9,17 @@ import server/scenarios {
 }
 import ./clearance { Factor }
 import ./profile { AntennaHeight, Distance, GroundHeight, Profile, Tower }
-import ./samples
+import ./samples { with_hill, with_points }
+import ./scenes/api {
+  add_link, add_ridge, answer_in, answers_at, answers_in, ask, downloaded, expect_bad_survey,
+  heights, if_at, is_outdated, is_refused, is_stored, listed_ids, margin_in, plans_in,
+  register_paths, rename, report, resurvey, set_antennas,
+}
 import ./state { Name }
 
 with scenarios
 
 fn with_server(scenario: fn()) { scenarios.run(main, scenario) }
-
-fn new_link(name: Str, hill: GroundHeight) -> Text {
-  json.object().put("name", name).put("profile", samples.with_hill(hill)).finish()
-}
-
-fn add_link(name: Str, hill: GroundHeight) -> Reply {
-  anonymous().post("/links", new_link(name, hill))
-}
-
-fn put_profile(id: Int, profile_json: Str) -> Reply {
-  anonymous().put("/links/{id}/profile", profile_json)
-}
-
-fn resurvey(id: Int, hill: GroundHeight) -> Reply {
-  put_profile(id, json.encode(samples.with_hill(hill)))
-}
-
-fn rename(id: Int, name: Str) -> Reply {
-  anonymous().patch("/links/{id}", json.object().put("name", name).finish())
-}
-
-fn has_profile(id: Int, revision: Int, hill: GroundHeight) -> Bool {
-  link = anonymous().get("/links/{id}")
-  link.int_at("revision") == revision
-    and link.json_at("profile") == json.encode(samples.with_hill(hill))
-}
-
-fn report(id: Int) -> Reply { anonymous().get("/links/{id}/critical-k") }
-
-// A report's revision and factor.
-fn answer_in(reply: Reply) -> (Int, Text) {
-  (reply.int_at("revision"), reply.json_at("critical_k"))
-}
 
 // The JSON of a 1 km profile that has points at these distances.
 fn profile_at(distances: [Str]) -> Text {
@@ -62,51 +34,43 @@ fn profile_at(distances: [Str]) -> Text {
     + "]}"
 }
 
-fn add_profile(profile_json: Str) -> Reply {
-  anonymous().post("/links", `{"name":"ridge","profile":` + profile_json + "}")
-}
-
-fn is_refused(reply: Reply, reason: Str) -> Bool {
-  reply.status() == 400 and reply.contains(reason)
-}
-
 test "links are numbered in order, even across a crash" {
   with_server(() => {
-    first = add_link("ridge", 50)
+    first = add_link(with_hill(50))
     expect first.status() == 201
-    expect first.body == `{"id":1,"name":"ridge","revision":1,"flagged":false}`
+    expect first.body == `{"id":1,"name":"link","revision":1,"flagged":false}`
     kill()
     start([])
-    expect add_link("valley", 20).int_at("id") == 2
+    expect add_link(with_hill(20), "valley").int_at("id") == 2
   })
 }
 
 test "distances have to increase strictly" {
   with_server(() => {
-    expect is_refused(add_profile(profile_at(["500", "500"])), "strictly increase")
-    expect is_refused(add_profile(profile_at(["100", "500", "499.99"])), "strictly increase")
-    expect add_profile(profile_at(["500", "500.01"])).int_at("id") == 1
+    expect is_refused(add_link(profile_at(["500", "500"])), saying: "strictly increase")
+    expect is_refused(add_link(profile_at(["100", "500", "499.99"])), saying: "strictly increase")
+    expect add_link(profile_at(["500", "500.01"])).int_at("id") == 1
   })
 }
 
 test "every point has to lie between the towers" {
   with_server(() => {
-    expect is_refused(add_profile(profile_at(["500", "1000"])), "between the two towers")
-    expect is_refused(add_profile(profile_at(["1000.01"])), "between the two towers")
-    expect is_refused(add_profile(profile_at(["0", "500"])), "points[0].distance_m")
-    expect is_refused(add_profile(profile_at(["-1", "500"])), "points[0].distance_m")
-    expect add_profile(profile_at(["0.01", "999.99"])).int_at("id") == 1
+    expect is_refused(add_link(profile_at(["500", "1000"])), saying: "between the two towers")
+    expect is_refused(add_link(profile_at(["1000.01"])), saying: "between the two towers")
+    expect is_refused(add_link(profile_at(["0", "500"])), field: "profile.points[0].distance_m")
+    expect is_refused(add_link(profile_at(["-1", "500"])), field: "profile.points[0].distance_m")
+    expect add_link(profile_at(["0.01", "999.99"])).int_at("id") == 1
   })
 }
 
 test "a link needs a name, a point, and measurements that make sense" {
   with_server(() => {
     good = profile_at(["500"])
-    expect is_refused(add_link("", 50), "name")
-    expect is_refused(add_profile(profile_at([])), "1 to 10,000 points")
-    expect is_refused(add_profile(profile_at(["500.001"])), "distance_m")
-    expect is_refused(add_profile(good.replace("6000", "0")), "frequency_mhz")
-    expect is_refused(add_profile(good.replace("30", "-1")), "antenna_m")
+    expect is_refused(add_link(with_hill(50), ""), field: "name")
+    expect is_refused(add_link(profile_at([])), saying: "1 to 10,000 points")
+    expect is_refused(add_link(profile_at(["500.001"])), field: "profile.points[0].distance_m")
+    expect is_refused(add_link(good.replace("6000", "0")), field: "profile.frequency_mhz")
+    expect is_refused(add_link(good.replace("30", "-1")), field: "profile.tower_a.antenna_m")
   })
 }
 
@@ -114,12 +78,12 @@ test "a name may have 200 characters and not 201, however many bytes they take" 
   with_server(() => {
     for letter in ["a", "é", "📡"] {
       (longest, too_long) = (letter.repeat(200), letter.repeat(201))
-      expect is_refused(add_link(too_long, 50), "1 to 200 characters")
-      id = add_link(longest, 50).int_at("id")
+      expect is_refused(add_link(with_hill(50), too_long), saying: "1 to 200 characters")
+      id = add_link(with_hill(50), longest).int_at("id")
 
       expect rename(id, letter).text_at("name") == letter
-      expect is_refused(rename(id, too_long), "1 to 200 characters")
-      expect is_refused(rename(id, ""), "1 to 200 characters")
+      expect is_refused(rename(id, too_long), saying: "1 to 200 characters")
+      expect is_refused(rename(id, ""), saying: "1 to 200 characters")
       expect report(id).text_at("name") == letter
       expect rename(id, longest).text_at("name") == longest
     }
@@ -173,16 +137,15 @@ test "each measurement is accepted at its bounds, and refused just past them" {
   with_server(() => {
     for field in measurements {
       for value in field.ends {
-        id = add_profile(profile_with(field.path, value)).int_at("id")
-        expect put_profile(id, profile_with(field.path, value)).status() == 200
+        id = add_link(profile_with(field.path, value)).int_at("id")
+        expect resurvey(id, profile_with(field.path, value)).status() == 200
         expect anonymous().get("/links/{id}").json_at("profile.{field.path}") == value
         expect report(id).status() == 200
       }
 
       named = field.path.replace(".0", "[0]")
       for value in field.refused {
-        expect is_refused(add_profile(profile_with(field.path, value)), named)
-        expect is_refused(put_profile(1, profile_with(field.path, value)), named)
+        expect_bad_survey(profile_with(field.path, value), named, saying: named)
       }
     }
 
@@ -192,52 +155,53 @@ test "each measurement is accepted at its bounds, and refused just past them" {
 
 test "an edit makes a new revision, which outlasts a crash" {
   with_server(() => {
-    _ = add_link("ridge", 50)
-    expect has_profile(1, revision: 1, hill: 50)
-    expect resurvey(1, 63).int_at("revision") == 2
+    _ = add_link(with_hill(50))
+    expect is_stored(1, revision: 1, with_hill(50))
+    expect resurvey(1, with_hill(63)).int_at("revision") == 2
     kill()
     start([])
-    expect has_profile(1, revision: 2, hill: 63)
+    expect is_stored(1, revision: 2, with_hill(63))
   })
 }
 
 test "a refused edit changes nothing" {
   with_server(() => {
-    _ = add_link("ridge", 50)
-    path = "/links/1/profile"
-    expect is_refused(anonymous().put(path, profile_at(["600", "500"])), "strictly increase")
-    expect is_refused(anonymous().put(path, profile_at(["1000"])), "between the two towers")
-    expect has_profile(1, revision: 1, hill: 50)
-    expect resurvey(2, 63).status() == 404
+    _ = add_link(with_hill(50))
+    expect is_refused(resurvey(1, profile_at(["600", "500"])), saying: "strictly increase")
+    expect is_refused(resurvey(1, profile_at(["1000"])), saying: "between the two towers")
+    expect is_stored(1, revision: 1, with_hill(50))
+    expect resurvey(2, with_hill(63)).status() == 404
     expect anonymous().get("/links/2").status() == 404
   })
 }
 
 test "two edits at once get different revisions, and the later one stays" {
   with_server(() => {
-    _ = add_link("ridge", 50)
+    _ = add_link(with_hill(50))
     hills: List<GroundHeight> = [20, 63]
-    revisions =
-      simulate(only: [], () => tasks.map(hills, hill => resurvey(1, hill).int_at("revision")))
+    revisions = simulate(
+      only: [],
+      () => tasks.map(hills, hill => resurvey(1, with_hill(hill)).int_at("revision")),
+    )
     expect revisions.sorted() == [2, 3]
-    expect has_profile(1, revision: 3, hill: if revisions[0] == 3 { 20 } else { 63 })
+    expect is_stored(1, revision: 3, with_hill(if revisions[0] == 3 { 20 } else { 63 }))
   })
 }
 
 test "whatever fails, an acknowledged link is kept, and a retry doesn't add it twice" {
   with_server(() => {
     planner = anonymous().with_header("idempotency-key", "key")
-    reply = simulate(() => planner.post("/links", new_link("ridge", 50)))
-    if reply.end is :status(201) { expect has_profile(1, revision: 1, hill: 50) }
-    expect planner.post("/links", new_link("ridge", 50)).int_at("id") == 1
+    reply = simulate(() => add_link(with_hill(50), by: planner))
+    if reply.end is :status(201) { expect is_stored(1, revision: 1, with_hill(50)) }
+    expect add_link(with_hill(50), by: planner).int_at("id") == 1
     expect anonymous().get("/links/2").status() == 404
   })
 }
 
 test "each link reports its own factor and obstacle, or that it's obstructed" {
   with_server(() => {
-    _ = add_link("ridge", 50)
-    _ = add_link("peak", 120)
+    _ = add_link(with_hill(50))
+    _ = add_link(with_hill(120), "peak")
 
     // The second time, the answers are the ones that were kept.
     for _ in 0..2 {
@@ -252,21 +216,21 @@ test "each link reports its own factor and obstacle, or that it's obstructed" {
 
 test "an edit drops that link's answer" {
   with_server(() => {
-    _ = add_link("ridge", 50)
-    _ = add_link("valley", 20)
+    _ = add_link(with_hill(50))
+    _ = add_link(with_hill(20), "valley")
     expect answer_in(report(1)) == (1, "0.86") and answer_in(report(2)) == (1, "0.48")
-    _ = resurvey(1, 63)
+    _ = resurvey(1, with_hill(63))
     expect answer_in(report(1)) == (2, "1.34") and answer_in(report(2)) == (1, "0.48")
-    _ = resurvey(1, 120)
+    _ = resurvey(1, with_hill(120))
     expect answer_in(report(1)) == (3, "null")
   })
 }
 
 test "readers who race an edit never bring the old answer back" {
   with_server(() => {
-    _ = add_link("ridge", 50)
+    _ = add_link(with_hill(50))
     answers = simulate(only: [], () => tasks.map_index(4, i => {
-      if i == 0 { expect resurvey(1, 63).status() == 200 }
+      if i == 0 { expect resurvey(1, with_hill(63)).status() == 200 }
       answer_in(report(1))
     }))
 
@@ -280,28 +244,32 @@ test "readers who race an edit never bring the old answer back" {
 // the next edit gets too.
 test "whatever fails during an edit, the answer is for the profile that's stored" {
   with_server(() => {
-    _ = add_link("ridge", 50)
+    _ = add_link(with_hill(50))
     _ = report(1)
-    replies =
-      simulate(() => tasks.map_index(2, i => if i == 0 { resurvey(1, 63) } else { report(1) }))
-    is_saved = has_profile(1, revision: 2, hill: 63)
+    replies = simulate(() => tasks.map_index(2, i => if i == 0 {
+      resurvey(1, with_hill(63))
+    } else {
+      report(1)
+    }))
+
+    is_saved = is_stored(1, revision: 2, with_hill(63))
     if replies[0].end is :status(200) { expect is_saved }
     expect answer_in(report(1)) == if is_saved { (2, "1.34") } else { (1, "0.86") }
 
-    revision = resurvey(1, 20).int_at("revision")
+    revision = resurvey(1, with_hill(20)).int_at("revision")
     expect answer_in(report(1)) == (revision, "0.48")
   })
 }
 
 test "a link is flagged or renamed without a new revision, and a survey keeps its flag" {
   with_server(() => {
-    _ = add_link("ridge", 50)
+    _ = add_link(with_hill(50))
     _ = report(1)
-    expect anonymous().patch("/links/1", `{"flagged":true}`).text_at("name") == "ridge"
+    expect anonymous().patch("/links/1", `{"flagged":true}`).text_at("name") == "link"
     renamed = anonymous().patch("/links/1", `{"name":"crest"}`)
     expect renamed.body == `{"id":1,"name":"crest","revision":1,"flagged":true}`
     expect report(1).text_at("name") == "crest" and report(1).json_at("flagged") == "true"
-    expect resurvey(1, 20).json_at("flagged") == "true"
+    expect resurvey(1, with_hill(20)).json_at("flagged") == "true"
 
     _ = anonymous().patch("/links/1", `{"flagged":false}`)
     expect anonymous().get("/links/1").json_at("flagged") == "false"
@@ -312,33 +280,21 @@ test "a link is flagged or renamed without a new revision, and a survey keeps it
 
 test "a removed link's answer is gone, and the next link doesn't inherit it" {
   with_server(() => {
-    _ = add_link("ridge", 50)
+    _ = add_link(with_hill(50))
     _ = report(1)
     expect anonymous().delete("/links/1").status() == 204
     expect anonymous().delete("/links/1").status() == 404
     expect report(1).status() == 404
-    expect add_link("ridge", 20).int_at("id") == 2
+    expect add_link(with_hill(20)).int_at("id") == 2
     expect answer_in(report(2)) == (1, "0.48")
   })
 }
 
-fn if_at(revisions: Str) -> TestClient { anonymous().with_header("if-match", revisions) }
-
-fn resurvey_as(planner: TestClient, id: Int, hill: GroundHeight) -> Reply {
-  planner.put("/links/{id}/profile", json.encode(samples.with_hill(hill)))
-}
-
-fn is_outdated(reply: Reply, present: Int) -> Bool {
-  reply.status() == 412
-    and reply.text_at("error") == "bad_condition"
-    and reply.text_at("message").ends_with("at revision {present}")
-}
-
 // Adds link 1 and edits it, so that it's at revision 2 with a factor of 1.19.
 fn add_edited_link() {
-  _ = add_link("ridge", 50)
+  _ = add_link(with_hill(50))
   expect answer_in(report(1)) == (1, "0.86")
-  expect resurvey_as(if_at(`"1"`), 1, 60).int_at("revision") == 2
+  expect resurvey(1, with_hill(60), by: if_at(`"1"`)).int_at("revision") == 2
   expect answer_in(report(1)) == (2, "1.19")
 }
 
@@ -346,16 +302,16 @@ test "a survey that doesn't name the present revision is refused, and changes no
   with_server(() => {
     add_edited_link()
     for revisions in [`"1"`, `"3"`, `W/"2"`, "2"] {
-      expect is_outdated(resurvey_as(if_at(revisions), 1, 55), present: 2)
+      expect is_outdated(resurvey(1, with_hill(55), by: if_at(revisions)), present: 2)
     }
 
-    expect has_profile(1, revision: 2, hill: 60) and answer_in(report(1)) == (2, "1.19")
+    expect is_stored(1, revision: 2, with_hill(60)) and answer_in(report(1)) == (2, "1.19")
     kill()
     start([])
-    expect has_profile(1, revision: 2, hill: 60) and answer_in(report(1)) == (2, "1.19")
+    expect is_stored(1, revision: 2, with_hill(60)) and answer_in(report(1)) == (2, "1.19")
 
-    expect resurvey_as(if_at("*"), 1, 60).int_at("revision") == 3
-    expect resurvey(1, 50).int_at("revision") == 4
+    expect resurvey(1, with_hill(60), by: if_at("*")).int_at("revision") == 3
+    expect resurvey(1, with_hill(50)).int_at("revision") == 4
   })
 }
 
@@ -371,8 +327,8 @@ test "a flag, a rename and a removal heed If-Match, and labels don't outdate a s
     expect report(1).body == before
 
     flagged = if_at(`"1", "2"`).patch("/links/1", `{"flagged":true}`)
-    expect flagged.body == `{"id":1,"name":"ridge","revision":2,"flagged":true}`
-    expect resurvey_as(if_at(`"2"`), 1, 55).int_at("revision") == 3
+    expect flagged.body == `{"id":1,"name":"link","revision":2,"flagged":true}`
+    expect resurvey(1, with_hill(55), by: if_at(`"2"`)).int_at("revision") == 3
     expect if_at(`"3"`).delete("/links/1").status() == 204
     expect if_at(`"3"`).delete("/links/1").status() == 404
   })
@@ -383,12 +339,12 @@ test "a missing link gets 404 and a bad body 400, whichever revision is named" {
     add_edited_link()
     for revisions in [`"1"`, `"2"`, "*", "2"] {
       planner = if_at(revisions)
-      expect resurvey_as(planner, 99, 55).status() == 404
+      expect resurvey(99, with_hill(55), by: planner).status() == 404
       expect planner.patch("/links/99", `{"flagged":true}`).status() == 404
       expect planner.delete("/links/99").status() == 404
 
       unordered = profile_at(["600", "500"])
-      expect is_refused(planner.put("/links/1/profile", unordered), "strictly increase")
+      expect is_refused(resurvey(1, unordered, by: planner), saying: "strictly increase")
       for labels in [`{"name":""}`, `{"flaged":true}`, `{"flagged"`] {
         expect planner.patch("/links/1", labels).status() == 400
       }
@@ -403,7 +359,7 @@ test "a write that's repeated under its key gets its first reply, though the lin
     surveyor = if_at(`"2"`).with_header("idempotency-key", "survey")
     for _ in 0..2 {
       expect flagger.patch("/links/1", `{"flagged":true}`).int_at("revision") == 2
-      expect resurvey_as(surveyor, 1, 55).int_at("revision") == 3
+      expect resurvey(1, with_hill(55), by: surveyor).int_at("revision") == 3
     }
 
     expect answer_in(report(1)) == (3, "1.00")
@@ -423,12 +379,14 @@ const twenty_hills: List<GroundHeight> = [
 test "of twenty surveys sent at once for one revision, just one is accepted" {
   with_server(() => {
     add_edited_link()
-    replies =
-      simulate(only: [], () => tasks.map(twenty_hills, hill => resurvey_as(if_at(`"2"`), 1, hill)))
+    replies = simulate(
+      only: [],
+      () => tasks.map(twenty_hills, hill => resurvey(1, with_hill(hill), by: if_at(`"2"`))),
+    )
     accepted = replies.find_where(reply => reply.status() == 200) else panic("none was accepted")
     expect replies[accepted].int_at("revision") == 3
     expect replies.count(reply => is_outdated(reply, present: 3)) == 19
-    expect has_profile(1, revision: 3, hill: twenty_hills[accepted])
+    expect is_stored(1, revision: 3, with_hill(twenty_hills[accepted]))
   })
 }
 
@@ -437,7 +395,7 @@ test "a flag or a removal that races a survey never reaches the new revision" {
     add_edited_link()
     planner = if_at(`"2"`)
     replies = simulate(only: [], () => tasks.map_index(3, i => match i {
-      0 => resurvey_as(planner, 1, 55)
+      0 => resurvey(1, with_hill(55), by: planner)
       1 => planner.delete("/links/1")
       else => planner.patch("/links/1", `{"flagged":true}`)
     }))
@@ -449,7 +407,7 @@ test "a flag or a removal that races a survey never reaches the new revision" {
       expect surveyed.status() == 404 and report(1).status() == 404
       expect was_flagged or flagged.status() == 404
     } else {
-      expect is_outdated(removed, present: 3) and has_profile(1, revision: 3, hill: 55)
+      expect is_outdated(removed, present: 3) and is_stored(1, revision: 3, with_hill(55))
       expect was_flagged or is_outdated(flagged, present: 3)
       expect report(1).json_at("flagged") == "{was_flagged}"
     }
@@ -460,17 +418,18 @@ test "whatever fails, one survey never replaces another that was sent for the sa
   with_server(() => {
     add_edited_link()
     hills: List<GroundHeight> = [20, 63]
-    replies = simulate(() => tasks.map(hills, hill => resurvey_as(if_at(`"2"`), 1, hill)))
+    replies =
+      simulate(() => tasks.map(hills, hill => resurvey(1, with_hill(hill), by: if_at(`"2"`))))
     for at, reply in replies {
-      if reply.end is :status(200) { expect has_profile(1, revision: 3, hill: hills[at]) }
-      if reply.end is :status(412) { expect has_profile(1, revision: 3, hill: hills[1 - at]) }
+      if reply.end is :status(200) { expect is_stored(1, revision: 3, with_hill(hills[at])) }
+      if reply.end is :status(412) { expect is_stored(1, revision: 3, with_hill(hills[1 - at])) }
     }
 
     expect answer_in(report(1))
-      == if has_profile(1, revision: 2, hill: 60) {
+      == if is_stored(1, revision: 2, with_hill(60)) {
         (2, "1.19")
       } else {
-        (3, if has_profile(1, revision: 3, hill: 20) { "0.48" } else { "1.34" })
+        (3, if is_stored(1, revision: 3, with_hill(20)) { "0.48" } else { "1.34" })
       }
   })
 }
@@ -479,7 +438,7 @@ test "If-Match may be a long list" {
   with_server(() => {
     add_edited_link()
     long_list = List.filled_by(1_000, i => "\"{1_001 - i}\"").join(", ")
-    expect resurvey_as(if_at(long_list), 1, 55).int_at("revision") == 3
+    expect resurvey(1, with_hill(55), by: if_at(long_list)).int_at("revision") == 3
   })
 }
 
@@ -504,25 +463,25 @@ test "an If-Match that's empty or isn't UTF-8 matches nothing, and several lines
 
 test "reads and new links ignore If-Match, and edits ignore HTTP's other conditions" {
   with_server(() => {
-    expect if_at(`"9"`).post("/links", new_link("ridge", 50)).status() == 201
+    expect add_link(with_hill(50), by: if_at(`"9"`)).status() == 201
     for path in ["/links/1", "/links/1/critical-k", "/links", "/links.csv"] {
       expect if_at(`"9"`).get(path).body == anonymous().get(path).body
     }
 
-    expect resurvey_as(anonymous().with_header("if-none-match", "*"), 1, 60).status() == 200
-    expect resurvey_as(anonymous().with_header("if-unmodified-since", "x"), 1, 55).status() == 200
+    expect resurvey(1, with_hill(60), by: anonymous().with_header("if-none-match", "*")).status()
+      == 200
+    expect resurvey(1, with_hill(55), by: anonymous().with_header("if-unmodified-since", "x"))
+        .status()
+      == 200
   })
-}
-
-fn listed_ids(query: Str) -> List<Int> {
-  register = anonymous().get("/links{query}")
-  List.filled_by(register.int_at("links.size"), i => register.int_at("links.{i}.id"))
 }
 
 // Their factors are 0.86, 0.48, none, 1.34 and 0.86.
 fn add_five_links() {
   hills: List<GroundHeight> = [50, 20, 120, 63, 50]
-  for hill in hills { expect add_link("hill of {hill}", hill).status() == 201 }
+  for hill in hills {
+    expect add_link(with_hill(hill), "hill of {hill}").status() == 201
+  }
 }
 
 test "the register states its range, and lists the worst links first" {
@@ -530,7 +489,7 @@ test "the register states its range, and lists the worst links first" {
     expect anonymous().get("/links").body == `{"range":{"lowest":0.01,"highest":10.00},"links":[]}`
     add_five_links()
     expect listed_ids("") == [3, 4, 1, 5, 2]
-    _ = resurvey(2, 70)
+    _ = resurvey(2, with_hill(70))
     expect listed_ids("") == [3, 2, 4, 1, 5]
     expect anonymous().get("/links").json_at("links.1") == report(2).body
   })
@@ -550,15 +509,10 @@ test "the list can keep only the links that fade at a factor, or that are flagge
   })
 }
 
-// The spreadsheet's rows, without its headings.
-fn downloaded(query: Str) -> List<List<Text>> {
-  copy csv.rows(anonymous().get("/links.csv{query}").body, ',')[1..]
-}
-
 test "the spreadsheet has each link with its current factor" {
   with_server(() => {
-    _ = add_link("Ærø ridge", 50)
-    _ = add_link("peak", 120)
+    _ = add_link(with_hill(50), "Ærø hill")
+    _ = add_link(with_hill(120), "peak")
     _ = anonymous().patch("/links/2", `{"flagged":true}`)
     sheet = anonymous().get("/links.csv")
     expect sheet.header("content-type") == "text/csv; charset=utf-8"
@@ -567,22 +521,22 @@ test "the spreadsheet has each link with its current factor" {
     expect sheet.body.lines() == [
       "id,name,revision,flagged,length_m,frequency_mhz,status,critical_k,obstacle_distance_m,obstacle_ground_m",
       "2,peak,1,true,40000.00,6000.000,obstructed,,20000.00,120.00",
-      "1,Ærø ridge,1,false,40000.00,6000.000,clears,0.86,20000.00,50.00",
+      "1,Ærø hill,1,false,40000.00,6000.000,clears,0.86,20000.00,50.00",
     ]
 
-    _ = resurvey(1, 63)
+    _ = resurvey(1, with_hill(63))
     expect downloaded("?flagged=false").map(row => (row[0], row[2], row[7])) == [("1", "2", "1.34")]
   })
 }
 
 test "with unequal towers, it matters which is tower A" {
   with_server(() => {
-    _ = add_profile(json.encode(samples.downhill()))
+    _ = add_link(samples.downhill())
     expect anonymous().get("/links/1").json_at("profile") == json.encode(samples.downhill())
     expect answer_in(report(1)) == (1, "0.77")
     expect report(1).json_at("obstacle") == `{"distance_m":30000.00,"ground_m":40.00}`
 
-    _ = put_profile(1, json.encode(samples.uphill()))
+    _ = resurvey(1, samples.uphill())
     kill()
     start([])
     expect anonymous().get("/links/1").json_at("profile") == json.encode(samples.uphill())
@@ -593,11 +547,9 @@ test "with unequal towers, it matters which is tower A" {
 
 test "each end of the range is reported, and listed in its place" {
   with_server(() => {
-    _ = add_profile(profile_at(["500"]))
+    _ = add_link(profile_at(["500"]))
     hills: List<GroundHeight> = [86.02, 86.03, 86.04]
-    for hill in hills {
-      _ = add_profile(json.encode(samples.with_points([(10_000, hill)])))
-    }
+    for hill in hills { _ = add_link(with_points([(10_000, hill)])) }
 
     // The second time, the answers are the ones that were kept.
     for _ in 0..2 {
@@ -615,27 +567,30 @@ test "each end of the range is reported, and listed in its place" {
 
     expect listed_ids("?fades_at=10") == [4] and listed_ids("?fades_at=9.99") == [4, 3]
     expect listed_ids("?fades_at=0.01") == [4, 3, 2]
-    expect is_refused(anonymous().get("/links?fades_at=0"), "fades_at")
-    expect is_refused(anonymous().get("/links?fades_at=9.995"), "fades_at")
+    expect is_refused(anonymous().get("/links?fades_at=0"), field: "fades_at")
+    expect is_refused(anonymous().get("/links?fades_at=9.995"), field: "fades_at")
   })
 }
 
 test "a name can't run as a formula, turn into a date or break its row" {
   with_server(() => {
-    for name in ["Site 4", "=1+1", "3-12", "east, \"new\"\nmast"] { _ = add_link(name, 50) }
+    for name in ["Site 4", "=1+1", "3-12", "east, \"new\"\nmast"] {
+      _ = add_link(with_hill(50), name)
+    }
+
     expect downloaded("").map(row => row[1]) == ["Site 4", "'=1+1", "'3-12", "east, \"new\"\nmast"]
   })
 }
 
 test "a site code that looks like a month and a day doesn't turn into a date" {
   with_server(() => {
-    _ = add_link("MAR12", 50)
+    _ = add_link(with_hill(50), "MAR12")
     expect downloaded("")[0][1] == "'MAR12"
   })
 }
 
 fn downloaded_names(names: [Text]) -> List<Text> {
-  for name in names { expect add_link(name, 50).status() == 201 }
+  for name in names { expect add_link(with_hill(50), name).status() == 201 }
   downloaded("").map(row => row[1])
 }
 
@@ -677,63 +632,41 @@ test "any name can be read back from the spreadsheet" (name: Name) {
   })
 }
 
-// The id, revision and factor of each link in a list or a spreadsheet, in order, as "1@2=0.86".
-fn answers_in(reply: Reply) -> Text {
-  answers = if reply.header("content-type").starts_with("text/csv") {
-    csv.rows(reply.body, ',')[1..].map(row => "{row[0]}@{row[2]}={row[7]}")
-  } else {
-    List.filled_by(reply.int_at("links.size"), i => {
-      (id, revision) = (reply.int_at("links.{i}.id"), reply.int_at("links.{i}.revision"))
-      "{id}@{revision}=" + reply.json_at("links.{i}.critical_k")
-    })
-  }
-
-  answers.join(" ")
-}
-
-fn answers_at(path: Str) -> Text { answers_in(anonymous().get(path)) }
-
-const register_paths: List<Text> = ["/links", "/links.csv"]
-
-fn expect_bad_filter(query: Str, field: Str) {
-  for path in register_paths {
-    reply = anonymous().get("{path}?{query}")
-    expect reply.status() == 400 and reply.text_at("field") == field
-  }
-}
-
 test "a filter that isn't known is refused by name" {
+  path = each(register_paths)
   with_server(() => {
-    _ = add_link("ridge", 50)
-    expect_bad_filter("fade_at=0.67", field: "fade_at")
-    expect_bad_filter("flagged=true&Fades_at=1", field: "Fades_at")
-    expect_bad_filter("page&flagged=true", field: "page")
-    expect_bad_filter("flagged%5B%5D=true", field: "flagged[]")
-    expect_bad_filter("flagged+=true", field: "flagged ")
-    expect_bad_filter("?flagged=true", field: "?flagged")
-    expect_bad_filter("%zz=1", field: "%zz")
-    expect_bad_filter("%ff=1", field: "\u{fffd}")
-    for path in register_paths { expect anonymous().get("{path}?=0.67").status() == 400 }
+    _ = add_link(with_hill(50))
+    expect is_refused(anonymous().get("{path}?fade_at=0.67"), field: "fade_at")
+    expect is_refused(anonymous().get("{path}?flagged=true&Fades_at=1"), field: "Fades_at")
+    expect is_refused(anonymous().get("{path}?page&flagged=true"), field: "page")
+    expect is_refused(anonymous().get("{path}?flagged%5B%5D=true"), field: "flagged[]")
+    expect is_refused(anonymous().get("{path}?flagged+=true"), field: "flagged ")
+    expect is_refused(anonymous().get("{path}??flagged=true"), field: "?flagged")
+    expect is_refused(anonymous().get("{path}?%zz=1"), field: "%zz")
+    expect is_refused(anonymous().get("{path}?%ff=1"), field: "\u{fffd}")
+    expect is_refused(anonymous().get("{path}?=0.67"))
   })
 }
 
 test "a filter needs exactly one value" {
+  path = each(register_paths)
   with_server(() => {
-    _ = add_link("ridge", 50)
+    _ = add_link(with_hill(50))
     for name in ["flagged", "fades_at"] {
       for query in ["{name}", "{name}=", "{name}=+", "{name}=1&{name}=", "{name}=1&{name}=1"] {
-        expect_bad_filter(query, field: name)
+        expect is_refused(anonymous().get("{path}?{query}"), field: name)
       }
     }
 
-    expect_bad_filter("flagged=true&fades_at", field: "fades_at")
+    expect is_refused(anonymous().get("{path}?flagged=true&fades_at"), field: "fades_at")
   })
 }
 
 test "a bare ? is no filter, an escaped name is heeded, and other routes ignore a query" {
   with_server(() => {
-    _ = add_link("ridge", 50)
-    expect anonymous().post("/links?x=", new_link("valley", 10)).status() == 201
+    _ = add_link(with_hill(50))
+    valley = json.object().put("name", "valley").put("profile", with_hill(10)).finish()
+    expect anonymous().post("/links?x=", valley).status() == 201
     for path in register_paths {
       for query in ["", "&"] { expect answers_at("{path}?{query}") == "1@1=0.86 2@1=0.41" }
       for query in ["fades_at=0.67", "&fades%5Fat=0.67&"] {
@@ -750,8 +683,8 @@ test "a bare ? is no filter, an escaped name is heeded, and other routes ignore 
 test "a list or a spreadsheet that races edits shows the register at one moment" {
   path = each(register_paths)
   with_server(() => {
-    _ = add_link("ridge", 50)
-    _ = add_link("crest", 60)
+    _ = add_link(with_hill(50))
+    _ = add_link(with_hill(60), "crest")
     if each(false, true) { _ = answers_at(path) }  // with and without answers already kept
 
     moments: List<Text> = [
@@ -759,8 +692,8 @@ test "a list or a spreadsheet that races edits shows the register at one moment"
     ]
     seen = simulate(only: [], () => tasks.map_index(3, i => {
       if i > 0 { return List.filled_by(4, _ => answers_at(path)) }
-      expect resurvey(1, 63).status() == 200 and answers_at(path) == moments[1]
-      expect resurvey(2, 20).status() == 200 and answers_at(path) == moments[2]
+      expect resurvey(1, with_hill(63)).status() == 200 and answers_at(path) == moments[1]
+      expect resurvey(2, with_hill(20)).status() == 200 and answers_at(path) == moments[2]
       expect anonymous().delete("/links/1").status() == 204
       [answers_at(path)]
     }))
@@ -779,16 +712,20 @@ test "a list or a spreadsheet that races edits shows the register at one moment"
 test "whatever fails during an edit, a list or a spreadsheet is for the profiles that are stored" {
   path = each(register_paths)
   with_server(() => {
-    _ = add_link("ridge", 50)
-    _ = add_link("crest", 60)
+    _ = add_link(with_hill(50))
+    _ = add_link(with_hill(60), "crest")
     (unedited, edited) = ("2@1=1.19 1@1=0.86", "1@2=1.34 2@1=1.19")
     expect answers_at(path) == unedited
 
     replies = simulate(() => tasks.map_index(2, i => {
-      if i == 0 { [resurvey(1, 63)] } else { List.filled_by(2, _ => anonymous().get(path)) }
+      if i == 0 {
+        [resurvey(1, with_hill(63))]
+      } else {
+        List.filled_by(2, _ => anonymous().get(path))
+      }
     }))
 
-    stored = if has_profile(1, revision: 2, hill: 63) { edited } else { unedited }
+    stored = if is_stored(1, revision: 2, with_hill(63)) { edited } else { unedited }
     if replies[0][0].end is :status(200) { expect stored == edited }
     for reply in replies[1] {
       if reply.end is :status(200) {
@@ -797,7 +734,7 @@ test "whatever fails during an edit, a list or a spreadsheet is for the profiles
     }
 
     expect register_paths.all(other => answers_at(other) == stored)
-    revision = resurvey(1, 20).int_at("revision")
+    revision = resurvey(1, with_hill(20)).int_at("revision")
     expect register_paths.all(other => answers_at(other) == "2@1=1.19 1@{revision}=0.48")
   })
 }
@@ -805,13 +742,13 @@ test "whatever fails during an edit, a list or a spreadsheet is for the profiles
 // The edit that's refused and the one that's saved both make revision 2.
 test "an edit that can't be saved leaves no answer for the next one to inherit" {
   with_server(() => {
-    _ = add_link("ridge", 50)
+    _ = add_link(with_hill(50))
     set_disk_fault(:full)
-    expect resurvey(1, 63).status() == 507
+    expect resurvey(1, with_hill(63)).status() == 507
     expect register_paths.all(path => answers_at(path) == "1@1=0.86")
 
     set_disk_fault(:ok)
-    expect becomes_true(1m, () => resurvey(1, 20).status() == 200)
+    expect becomes_true(1m, () => resurvey(1, with_hill(20)).status() == 200)
     expect register_paths.all(path => answers_at(path) == "1@2=0.48")
     expect answer_in(report(1)) == (2, "0.48")
   })
@@ -819,15 +756,15 @@ test "an edit that can't be saved leaves no answer for the next one to inherit" 
 
 test "whatever fails, an acknowledged flag or removal outlasts a power failure" {
   with_server(() => {
-    _ = add_link("ridge", 50)
-    _ = add_link("crest", 60)
+    _ = add_link(with_hill(50))
+    _ = add_link(with_hill(60), "crest")
     _ = answers_at("/links")
     (flagged, removed) = simulate(() => {
       (anonymous().patch("/links/1", `{"flagged":true}`), anonymous().delete("/links/2"))
     })
 
     // A removed link's id is never given again, so neither is its answer.
-    expect add_link("valley", 20).int_at("id") == 3
+    expect add_link(with_hill(20), "valley").int_at("id") == 3
     power_loss()
     start([])
     if flagged.end is :status(200) { expect listed_ids("?flagged=true") == [1] }
@@ -838,33 +775,17 @@ test "whatever fails, an acknowledged flag or removal outlasts a power failure" 
   })
 }
 
-// The JSON of a plan.
-fn heights(a: Str, b: Str) -> Text { "\{\"antenna_a_m\":{a},\"antenna_b_m\":{b}}" }
-
-fn set_antennas(planner: TestClient, id: Int, a: Str, b: Str) -> Reply {
-  planner.put("/links/{id}/antennas", heights(a, b))
-}
-
-fn is_stored(id: Int, revision: Int, profile: Profile) -> Bool {
-  link = anonymous().get("/links/{id}")
-  link.int_at("revision") == revision and link.json_at("profile") == json.encode(profile)
-}
-
-fn add_ridge() {
-  expect add_profile(json.encode(samples.ridge())).status() == 201
-}
-
 test "setting the antennas makes a revision with a new answer, which outlasts a restart" {
   with_server(() => {
     add_ridge()
     expect answer_in(report(1)) == (1, "0.86")
-    first = set_antennas(if_at(`"1"`), 1, "40.26", "40.26")
+    first = set_antennas(1, "40.26", "40.26", by: if_at(`"1"`))
     expect first.status() == 200
-    expect first.body == `{"id":1,"name":"ridge","revision":2,"flagged":false}`
+    expect first.body == `{"id":1,"name":"Ridge","revision":2,"flagged":false}`
     expect answer_in(report(1)) == (2, "0.68") and listed_ids("?fades_at=0.67") == [1]
 
-    expect is_outdated(set_antennas(if_at(`"1"`), 1, "40.27", "40.27"), present: 2)
-    expect set_antennas(if_at(`"2"`), 1, "40.27", "40.27").int_at("revision") == 3
+    expect is_outdated(set_antennas(1, "40.27", "40.27", by: if_at(`"1"`)), present: 2)
+    expect set_antennas(1, "40.27", "40.27", by: if_at(`"2"`)).int_at("revision") == 3
     expect answer_in(report(1)) == (3, "0.67") and listed_ids("?fades_at=0.67").is_empty()
 
     power_loss()
@@ -878,13 +799,13 @@ test "setting the antennas makes a revision with a new answer, which outlasts a 
 
 test "antennas may be set to any height, even the same, and the rest of the link stays" {
   with_server(() => {
-    _ = add_profile(json.encode(samples.downhill()))
+    _ = add_link(samples.downhill())
     _ = anonymous().patch("/links/1", `{"name":"crest","flagged":true}`)
-    same = set_antennas(anonymous(), 1, "30", "45")
+    same = set_antennas(1, "30", "45")
     expect same.body == `{"id":1,"name":"crest","revision":2,"flagged":true}`
     expect is_stored(1, revision: 2, samples.downhill())
 
-    _ = set_antennas(anonymous(), 1, "0", "10000")
+    _ = set_antennas(1, "0", "10000")
     expect is_stored(1, revision: 3, Profile {
       ..samples.downhill(),
       tower_a: Tower { ground_m: 120, antenna_m: 0 },
@@ -897,16 +818,22 @@ test "bad heights get 400 and a missing link 404, whichever revision is named" {
   with_server(() => {
     add_ridge()
     for planner in [anonymous(), if_at(`"1"`), if_at(`"2"`)] {
-      expect is_refused(planner.put("/links/1/antennas", `{"antenna_a_m":40}`), "antenna_b_m")
-      expect is_refused(planner.put("/links/1/antennas", `{"antenna_b_m":40}`), "antenna_a_m")
+      expect is_refused(
+        planner.put("/links/1/antennas", `{"antenna_a_m":40}`),
+        field: "antenna_b_m",
+      )
+      expect is_refused(
+        planner.put("/links/1/antennas", `{"antenna_b_m":40}`),
+        field: "antenna_a_m",
+      )
       for bad in ["-1", "-0.01", "10000.01", "40.275", "null"] {
-        expect is_refused(set_antennas(planner, 1, bad, "40"), "antenna_a_m")
-        expect is_refused(set_antennas(planner, 1, "40", bad), "antenna_b_m")
+        expect is_refused(set_antennas(1, bad, "40", by: planner), field: "antenna_a_m")
+        expect is_refused(set_antennas(1, "40", bad, by: planner), field: "antenna_b_m")
       }
 
-      expect is_refused(set_antennas(planner, 1, "40", `40,"points":[]`), "points")
+      expect is_refused(set_antennas(1, "40", `40,"points":[]`, by: planner), field: "points")
       expect planner.put("/links/1/antennas", "null").status() == 400  // a plan that wasn't found
-      expect set_antennas(planner, 99, "40", "40").status() == 404
+      expect set_antennas(99, "40", "40", by: planner).status() == 404
     }
 
     expect is_stored(1, revision: 1, samples.ridge())
@@ -918,27 +845,27 @@ test "whatever fails, antennas that are set again under their key are set once" 
     add_ridge()
     _ = report(1)
     planner = if_at(`"1"`).with_header("idempotency-key", "key")
-    reply = simulate(() => set_antennas(planner, 1, "40.27", "40.27"))
+    reply = simulate(() => set_antennas(1, "40.27", "40.27", by: planner))
     if reply.end is :status(200) { expect answer_in(report(1)) == (2, "0.67") }
-    expect set_antennas(planner, 1, "40.27", "40.27").int_at("revision") == 2
+    expect set_antennas(1, "40.27", "40.27", by: planner).int_at("revision") == 2
     expect answer_in(report(1)) == (2, "0.67")
 
-    expect resurvey(1, 63).int_at("revision") == 3
-    expect set_antennas(planner, 1, "40.27", "40.27").int_at("revision") == 2
-    expect set_antennas(planner, 1, "50", "50").status() == 409
-    expect has_profile(1, revision: 3, hill: 63)
+    expect resurvey(1, with_hill(63)).int_at("revision") == 3
+    expect set_antennas(1, "40.27", "40.27", by: planner).int_at("revision") == 2
+    expect set_antennas(1, "50", "50", by: planner).status() == 409
+    expect is_stored(1, revision: 3, with_hill(63))
   })
 }
 
 // Sends link 1 a survey of one new point, and at the same time sets its antennas to 45 m.
 fn race_survey_and_antennas(planner: TestClient) -> (Reply, Reply) {
-  survey = json.encode(samples.with_points([(20_000, 55)]))
+  survey = with_points([(20_000, 55)])
   survey_at = each(0, 1)
   replies = simulate(only: [], () => tasks.map_index(2, i => {
     if i == survey_at {
-      planner.put("/links/1/profile", survey)
+      resurvey(1, survey, by: planner)
     } else {
-      set_antennas(planner, 1, "45", "45")
+      set_antennas(1, "45", "45", by: planner)
     }
   }))
 
@@ -947,7 +874,7 @@ fn race_survey_and_antennas(planner: TestClient) -> (Reply, Reply) {
 
 test "setting the antennas never undoes a survey that arrives at the same time" {
   with_server(() => {
-    _ = add_profile(json.encode(samples.with_points([(10_000, 70), (30_000, 70)])))
+    _ = add_link(with_points([(10_000, 70), (30_000, 70)]))
     (surveyed, set) = race_survey_and_antennas(anonymous())
     expect [surveyed.int_at("revision"), set.int_at("revision")].sorted() == [2, 3]
     height: AntennaHeight = if set.int_at("revision") == 3 { 45 } else { 30 }
@@ -961,7 +888,7 @@ test "of a survey and antennas that are sent at once for one revision, just one 
     (surveyed, set) = race_survey_and_antennas(if_at(`"1"`))
     if surveyed.status() == 200 {
       expect is_outdated(set, present: 2)
-      expect is_stored(1, revision: 2, samples.with_points([(20_000, 55)]))
+      expect is_stored(1, revision: 2, with_points([(20_000, 55)]))
     } else {
       expect is_outdated(surveyed, present: 2) and set.status() == 200
       expect is_stored(1, revision: 2, samples.with_heights(45, 45, [(5_000, 10), (20_000, 50)]))
@@ -969,33 +896,11 @@ test "of a survey and antennas that are sent at once for one revision, just one 
   })
 }
 
-fn ask(id: Int, query: Str) -> Reply { anonymous().get("/links/{id}/antenna-plans?{query}") }
-
-// A reply's revision, margin, and tightest point as "distance/ground".
-fn margin_in(reply: Reply) -> (Int, Text, Text) {
-  point = reply.json_at("tightest.distance_m") + "/" + reply.json_at("tightest.ground_m")
-  (reply.int_at("revision"), reply.json_at("margin_m"), point)
-}
-
-// A reply's plans for A, for B and for both, each as "(A, B)" or "null".
-fn plans_in(reply: Reply) -> Text {
-  ["raise_a", "raise_b", "raise_both"]
-    .map(plan => {
-      if reply.json_at(plan) == "null" { return "null" }
-      "(" + reply.json_at("{plan}.antenna_a_m") + ", " + reply.json_at("{plan}.antenna_b_m") + ")"
-    })
-    .join(" ")
-}
-
-fn add_points(points: [(Distance, GroundHeight)]) -> Int {
-  add_profile(json.encode(samples.with_points(points))).int_at("id")
-}
-
 test "a planner is told the margin at a factor, and three ways to clear the link" {
   with_server(() => {
     add_ridge()
     expect ask(1, "k=0.67").body
-      == `{"id":1,"name":"ridge","revision":1,"k":0.67,"margin_m":-10.27,`
+      == `{"id":1,"name":"Ridge","revision":1,"k":0.67,"margin_m":-10.27,`
         + `"tightest":{"distance_m":20000.00,"ground_m":50.00},`
         + `"raise_a":{"antenna_a_m":50.54,"antenna_b_m":30.00},`
         + `"raise_b":{"antenna_a_m":30.00,"antenna_b_m":50.54},`
@@ -1029,11 +934,11 @@ test "plans keep to the limits that were sent, and asking changes no later answe
 
 test "every point counts toward a plan, and of two that are as tight the nearer is named" {
   with_server(() => {
-    two_hills = ask(add_points([(8_000, 75), (30_000, 68)]), "k=0.67")
+    two_hills = ask(add_link(with_points([(8_000, 75), (30_000, 68)])).int_at("id"), "k=0.67")
     expect margin_in(two_hills) == (1, "-15.72", "8000.00/75.00")
     expect plans_in(two_hills) == "(89.03, 30.00) (30.00, 108.59) (45.72, 45.72)"
 
-    twins = ask(add_points([(10_000, 70), (30_000, 70)]), "k=1")
+    twins = ask(add_link(with_points([(10_000, 70), (30_000, 70)])).int_at("id"), "k=1")
     expect margin_in(twins) == (1, "-5.16", "10000.00/70.00")
     expect twins.int_at("id") == 2 and twins.json_at("k") == "1.00"
   })
@@ -1041,7 +946,7 @@ test "every point counts toward a plan, and of two that are as tight the nearer 
 
 test "an obstructed link is answered like any other" {
   with_server(() => {
-    _ = add_points([(2_000, 94), (20_000, 400)])
+    _ = add_link(with_points([(2_000, 94), (20_000, 400)]))
     expect margin_in(ask(1, "k=1.33")) == (1, "-337.02", "20000.00/400.00")
     expect ask(1, "k=1.33").json_at("raise_both") == heights("367.02", "367.02")
     low = ask(1, "k=1.33&max_a_m=100&max_b_m=100")
@@ -1049,13 +954,9 @@ test "an obstructed link is answered like any other" {
     expect report(1).text_at("status") == "obstructed"
     expect report(1).json_at("obstacle") == `{"distance_m":2000.00,"ground_m":94.00}`
 
-    expect plans_in(ask(add_points([(10, 120)]), "k=1.33")) == "(50.46, 30.00) null (50.45, 50.45)"
+    expect plans_in(ask(add_link(with_points([(10, 120)])).int_at("id"), "k=1.33"))
+      == "(50.46, 30.00) null (50.45, 50.45)"
   })
-}
-
-fn expect_bad_question(query: Str, field: Str) {
-  reply = ask(1, query)
-  expect reply.status() == 400 and reply.text_at("field") == field
 }
 
 test "a parameter that's missing, unknown, empty, repeated or out of range is refused by name" {
@@ -1065,7 +966,7 @@ test "a parameter that's missing, unknown, empty, repeated or out of range is re
     for query in [
       "", "max_a_m=50", "k", "k=", "k=0", "k=10.01", "k=0.667", "k=x", "k=1&k=1", "k=1&k=",
     ] {
-      expect_bad_question(query, field: "k")
+      expect is_refused(ask(1, query), field: "k")
     }
 
     for name in ["max_a_m", "max_b_m"] {
@@ -1080,11 +981,14 @@ test "a parameter that's missing, unknown, empty, repeated or out of range is re
         "=50&{name}=50",
         "=&{name}=50",
       ] {
-        expect_bad_question("k=1&{name}{rest}", field: name)
+        expect is_refused(ask(1, "k=1&{name}{rest}"), field: name)
       }
     }
 
-    for name in ["max_a", "K", "flagged"] { expect_bad_question("k=1&{name}=50", field: name) }
+    for name in ["max_a", "K", "flagged"] {
+      expect is_refused(ask(1, "k=1&{name}=50"), field: name)
+    }
+
     for query in ["k=0.01", "k=10", "&%6B=1&"] { expect ask(1, query).status() == 200 }
     expect ask(99, "k=1").status() == 404 and ask(99, "k=1&max_a_m=0").status() == 404
     expect ask(99, "k=0").status() == 400 and ask(99, "k=1&max_a=50").status() == 400
@@ -1093,14 +997,14 @@ test "a parameter that's missing, unknown, empty, repeated or out of range is re
 
 test "each limit runs from its own tower's present antenna to 10,000" {
   with_server(() => {
-    _ = add_profile(json.encode(samples.downhill()))
-    expect_bad_question("k=1&max_a_m=29.99", field: "max_a_m")
-    expect_bad_question("k=1&max_b_m=44.99", field: "max_b_m")
+    _ = add_link(samples.downhill())
+    expect is_refused(ask(1, "k=1&max_a_m=29.99"), field: "max_a_m")
+    expect is_refused(ask(1, "k=1&max_b_m=44.99"), field: "max_b_m")
     expect ask(1, "k=1&max_a_m=30&max_b_m=45").json_at("k_at_limits") == "0.77"
     expect ask(1, "k=0.01&max_a_m=10000&max_b_m=10000").body == ask(1, "k=0.01").body
 
-    _ = set_antennas(anonymous(), 1, "10000", "0")
-    expect_bad_question("k=1&max_a_m=9999.99", field: "max_a_m")
+    _ = set_antennas(1, "10000", "0")
+    expect is_refused(ask(1, "k=1&max_a_m=9999.99"), field: "max_a_m")
     expect ask(1, "k=1&max_b_m=0").status() == 200 and ask(1, "k=1").status() == 200
   })
 }
@@ -1108,14 +1012,14 @@ test "each limit runs from its own tower's present antenna to 10,000" {
 test "a plan can be sent back as it came, and later plans are for the new revision" {
   with_server(() => {
     add_ridge()
-    _ = set_antennas(if_at(`"1"`), 1, "40.26", "40.26")
+    _ = set_antennas(1, "40.26", "40.26", by: if_at(`"1"`))
     expect margin_in(ask(1, "k=0.67")) == (2, "-0.01", "20000.00/50.00")
     plan = ask(1, "k=0.67").json_at("raise_both")
     expect if_at(`"2"`).put("/links/1/antennas", plan).int_at("revision") == 3
     expect margin_in(ask(1, "k=0.67")) == (3, "0.00", "20000.00/50.00")
     expect plans_in(ask(1, "k=0.67")) == "(40.27, 40.27) (40.27, 40.27) (40.27, 40.27)"
 
-    _ = put_profile(1, json.encode(samples.ridge(hill: 60)))
+    _ = resurvey(1, samples.ridge(hill: 60))
     expect margin_in(ask(1, "k=0.67")) == (4, "-20.27", "20000.00/60.00")
     expect ask(1, "k=0.67").json_at("raise_both") == heights("50.27", "50.27")
 
@@ -1145,9 +1049,9 @@ test "plans that race edits are each wholly for one revision, and never go back"
     add_ridge()
     seen = simulate(only: [], () => tasks.map_index(3, i => {
       if i > 0 { return List.filled_by(4, _ => advice_in(ask_of_ridge())) }
-      expect set_antennas(anonymous(), 1, "40.27", "40.27").status() == 200
+      expect set_antennas(1, "40.27", "40.27").status() == 200
       expect advice_in(ask_of_ridge()) == ridge_moments[1]
-      expect put_profile(1, json.encode(samples.ridge(hill: 60))).status() == 200
+      expect resurvey(1, samples.ridge(hill: 60)).status() == 200
       [advice_in(ask_of_ridge())]
     }))
 
@@ -1163,9 +1067,7 @@ test "a limit is checked against the revision that's answered for" {
   with_server(() => {
     add_ridge()
     replies = simulate(only: [], () => tasks.map_index(3, i => {
-      if i == 0 {
-        expect set_antennas(anonymous(), 1, "40", "40").status() == 200
-      }
+      if i == 0 { expect set_antennas(1, "40", "40").status() == 200 }
 
       List.filled_by(4, _ => ask(1, "k=0.67&max_a_m=35"))
     }))
@@ -1199,7 +1101,7 @@ test "whatever fails while the antennas are set, plans are for the profile that'
   with_server(() => {
     add_ridge()
     replies = simulate(() => tasks.map_index(2, i => {
-      if i == 0 { set_antennas(anonymous(), 1, "40.27", "40.27") } else { ask_of_ridge() }
+      if i == 0 { set_antennas(1, "40.27", "40.27") } else { ask_of_ridge() }
     }))
 
     stored = if is_stored(1, revision: 1, samples.ridge()) { 0 } else { 1 }
@@ -1226,13 +1128,9 @@ fn mesa_at(distances: [Str]) -> Text {
   in_feet("131000", ("230", "100"), ("230", "100"), distances.map(distance => (distance, "164")))
 }
 
-fn is_refused_at(reply: Reply, field: Str) -> Bool {
-  reply.status() == 400 and reply.text_at("field") == field
-}
-
 test "surveys in feet are kept and answered in meters, and a link's next may be in either unit" {
   with_server(() => {
-    added = add_profile(mesa_json())
+    added = add_link(mesa_json())
     expect added.status() == 201 and added.int_at("id") == 1 and added.int_at("revision") == 1
     expect anonymous().get("/links/1").json_at("profile")
       == `{"length_m":39928.80,"frequency_mhz":6000.000,`
@@ -1246,16 +1144,16 @@ test "surveys in feet are kept and answered in meters, and a link's next may be 
     expect ask(1, "k=0.67").json_at("raise_both") == heights("39.98", "39.98")
     expect downloaded("")[0][4..] == ["39928.80", "6000.000", "clears", "0.85", "19964.40", "49.99"]
 
-    expect if_at(`"1"`).put("/links/1/profile", mesa_json(hill: "200")).int_at("revision") == 2
+    expect resurvey(1, mesa_json(hill: "200"), by: if_at(`"1"`)).int_at("revision") == 2
     expect answer_in(report(1)) == (2, "1.20")
     expect report(1).json_at("obstacle") == `{"distance_m":19964.40,"ground_m":60.96}`
-    expect is_outdated(if_at(`"1"`).put("/links/1/profile", mesa_json(hill: "200")), present: 2)
-    expect put_profile(1, json.encode(samples.ridge())).int_at("revision") == 3
+    expect is_outdated(resurvey(1, mesa_json(hill: "200"), by: if_at(`"1"`)), present: 2)
+    expect resurvey(1, samples.ridge()).int_at("revision") == 3
     expect answer_in(report(1)) == (3, "0.86")
 
     points = [("1000", "-6.25"), ("2000", "-0.01"), ("3000", "6.24"), ("5031.25", "31.25")]
     halves = in_feet("10000", ("0.01", "100.01"), ("6.25", "6.25"), points)
-    expect add_profile(halves).int_at("id") == 2
+    expect add_link(halves).int_at("id") == 2
     expect anonymous().get("/links/2").json_at("profile")
       == `{"length_m":3048.00,"frequency_mhz":6000.000,`
         + `"tower_a":{"ground_m":0.00,"antenna_m":30.48},`
@@ -1264,23 +1162,23 @@ test "surveys in feet are kept and answered in meters, and a link's next may be 
         + `{"distance_m":914.40,"ground_m":1.90},{"distance_m":1533.53,"ground_m":9.53}]}`
     expect answer_in(report(2)) == (1, "0.05")
 
-    expect put_profile(2, mesa_json(antenna_a: "32808.41")).int_at("revision") == 2
+    expect resurvey(2, mesa_json(antenna_a: "32808.41")).int_at("revision") == 2
     expect anonymous().get("/links/2").json_at("profile.tower_a.antenna_m") == "10000.00"
-    expect is_refused_at(put_profile(2, mesa_json(antenna_a: "32808.42")), "tower_a.antenna_ft")
-    expect is_refused_at(put_profile(2, mesa_json(length: "9000000000000000")), "length_ft")
+    expect is_refused(resurvey(2, mesa_json(antenna_a: "32808.42")), field: "tower_a.antenna_ft")
+    expect is_refused(resurvey(2, mesa_json(length: "9000000000000000")), field: "length_ft")
 
-    expect is_refused_at(put_profile(1, mesa_json(hill: "164.005")), "points[1].ground_ft")
+    expect is_refused(resurvey(1, mesa_json(hill: "164.005")), field: "points[1].ground_ft")
     one_in_meters = mesa_json().replace(`"ground_ft":164`, `"ground_m":164`)
-    expect is_refused_at(put_profile(1, one_in_meters), "points[1].ground_m")
+    expect is_refused(resurvey(1, one_in_meters), field: "points[1].ground_m")
     two_lengths = mesa_json(length: `131000,"length_m":39928.80`)
-    expect is_refused_at(put_profile(1, two_lengths), "length_m")
+    expect is_refused(resurvey(1, two_lengths), field: "length_m")
     antennas = `{"antenna_a_ft":100,"antenna_b_ft":100}`
-    expect is_refused_at(anonymous().put("/links/1/antennas", antennas), "antenna_a_ft")
-    expect_bad_question("k=1&max_a_ft=200", field: "max_a_ft")
+    expect is_refused(anonymous().put("/links/1/antennas", antennas), field: "antenna_a_ft")
+    expect is_refused(ask(1, "k=1&max_a_ft=200"), field: "max_a_ft")
     expect answer_in(report(1)) == (3, "0.86") and is_stored(1, revision: 3, samples.ridge())
 
     distances = List.filled_by(10_000, i => "{13 * (i + 1)}")
-    expect add_profile(mesa_at(distances.map(distance => distance[..]))).int_at("id") == 3
+    expect add_link(mesa_at(distances.map(distance => distance[..]))).int_at("id") == 3
     for is_restarted in [false, true] {
       if is_restarted {
         kill()
@@ -1297,13 +1195,6 @@ test "surveys in feet are kept and answered in meters, and a link's next may be 
   })
 }
 
-// Expects both routes to refuse a profile, and to say why in these words.
-fn expect_bad_survey(profile_json: Str, field: Str, reason: Str) {
-  (replaced, added) = (put_profile(1, profile_json), add_profile(profile_json))
-  expect is_refused_at(replaced, field) and replaced.contains(reason)
-  expect is_refused_at(added, "profile.{field}") and added.contains(reason)
-}
-
 test "points that round to one distance, or onto a tower, are refused and never dropped" {
   with_server(() => {
     add_ridge()
@@ -1316,13 +1207,14 @@ test "points that round to one distance, or onto a tower, are refused and never 
     ]
 
     for (survey, reason) in refusals {
-      expect is_refused(put_profile(1, survey), reason) and is_refused(add_profile(survey), reason)
+      expect is_refused(resurvey(1, survey), saying: reason)
+        and is_refused(add_link(survey), saying: reason)
     }
 
     expect_bad_survey(mesa_at(["0.01"]), "points[0].distance_ft", "must be 0.02 to")
     expect is_stored(1, revision: 1, samples.ridge())
 
-    id = add_profile(mesa_at(["0.02", "1000.01", "1000.02", "130999.98"])).int_at("id")
+    id = add_link(mesa_at(["0.02", "1000.01", "1000.02", "130999.98"])).int_at("id")
     link = anonymous().get("/links/2")
     expect id == 2 and link.int_at("profile.points.size") == 4
     expect List.filled_by(4, i => link.json_at("profile.points.{i}.distance_m"))
@@ -1379,7 +1271,7 @@ test "any misplaced point is named once every point before it is in place" (
       reason = if places[at] >= 10 { "between the two towers" } else { "strictly increase" }
       expect_bad_survey(survey, "points[{at}].distance_{suffix}", reason)
     } else {
-      expect put_profile(1, survey).status() == 200 and add_profile(survey).status() == 201
+      expect resurvey(1, survey).status() == 200 and add_link(survey).status() == 201
     }
   })
 }
@@ -1411,15 +1303,15 @@ test "the limits apply to the rounded meters, and a refusal names the field in f
         else panic("every length has a limit")
       template = profile_with(field.path, "<>").replace(`_m"`, `_ft"`).replace("0.01", "0.02")
       for (feet, meters) in [limit.lowest, limit.highest] {
-        id = add_profile(template.replace("<>", feet)).int_at("id")
-        expect put_profile(id, template.replace("<>", feet)).status() == 200
+        id = add_link(template.replace("<>", feet)).int_at("id")
+        expect resurvey(id, template.replace("<>", feet)).status() == 200
         expect anonymous().get("/links/{id}").json_at("profile.{field.path}") == meters
       }
 
       named = field.path.replace(".0", "[0]").replace("_m", "_ft")
       huge: List<Str> = ["92233720368547758.07", "-92233720368547758.08", "1e30"]
       for feet in [limit.past.0, limit.past.1, "5.001", "null"] + huge {
-        expect_bad_survey(template.replace("<>", feet), named, reason: named)
+        expect_bad_survey(template.replace("<>", feet), named, saying: named)
       }
     }
 
@@ -1523,7 +1415,7 @@ fn expect_read_in_commoner_unit(length: Given, towers: (Pair, Pair), runs: Runs)
     if fields.first_where(field => field.ends_with(other_unit)) is some(stray) {
       expect_bad_survey(text, stray, "isn't a known field")
     } else {
-      expect put_profile(1, text).status() == 200 and add_profile(text).status() == 201
+      expect resurvey(1, text).status() == 200 and add_link(text).status() == 201
     }
   })
 }
@@ -1554,8 +1446,8 @@ test "a profile's other mistakes are told in its own unit" {
     expect_bad_survey(mesa_json(length: `9,"length_ft":9`), "length_ft", "appears twice")
     expect_bad_survey(mesa.replace("6000", "0"), "frequency_mhz", "must be 1 to")
     expect_bad_survey(mesa_json(hill: `1,"tree_m":9`), "points[1].tree_m", "isn't a known field")
-    expect is_refused_at(anonymous().post("/links", `{"profile":` + mesa + "}"), "name")
-    expect is_refused(put_profile(1, mesa[..mesa.size - 1]), "ends too soon")
+    expect is_refused(anonymous().post("/links", `{"profile":` + mesa + "}"), field: "name")
+    expect is_refused(resurvey(1, mesa[..mesa.size - 1]), saying: "ends too soon")
 
     // These have more problems than a refusal lists.
     expect_bad_survey(mesa_at(List.filled(200, "1.001")), "points[0].distance_ft", "2 digits")
@@ -1580,7 +1472,7 @@ test "a link gets the same answers whichever unit it came in" (seed: u64, k: Fac
   profile = samples.likely(seed)
   with_server(() => {
     replies = Unit.all.map(unit => {
-      id = add_profile(unit.json_of(profile)).int_at("id")
+      id = add_link(unit.json_of(profile)).int_at("id")
       expect is_stored(id, revision: 1, profile)
       [report(id), ask(id, "k={k}")].map(reply => reply.body.replace("\"id\":{id},", ""))
     })
@@ -1593,19 +1485,21 @@ test "a link gets the same answers whichever unit it came in" (seed: u64, k: Fac
 test "whatever fails, a survey in feet that's sent again under its key is saved once" {
   with_server(() => {
     adder = anonymous().with_header("idempotency-key", "add")
-    new_mesa = `{"name":"Mesa","profile":` + mesa_json() + "}"
-    for _ in 0..2 { expect adder.post("/links", new_mesa).int_at("id") == 1 }
+    for _ in 0..2 {
+      expect add_link(mesa_json(), "Mesa", by: adder).int_at("id") == 1
+    }
+
     expect answer_in(report(1)) == (1, "0.85")
 
     planner = if_at(`"1"`).with_header("idempotency-key", "survey")
-    reply = simulate(() => planner.put("/links/1/profile", mesa_json(hill: "200")))
+    reply = simulate(() => resurvey(1, mesa_json(hill: "200"), by: planner))
     if reply.end is :status(200) { expect answer_in(report(1)) == (2, "1.20") }
-    expect planner.put("/links/1/profile", mesa_json(hill: "200")).int_at("revision") == 2
+    expect resurvey(1, mesa_json(hill: "200"), by: planner).int_at("revision") == 2
 
     // These would be stored alike, but they're different bodies.
     stored = samples.mesa(hill: 200).in_meters()
     for other in [mesa_json(hill: "200.01"), json.encode(stored)] {
-      expect planner.put("/links/1/profile", other).status() == 409
+      expect resurvey(1, other, by: planner).status() == 409
     }
 
     expect listed_ids("") == [1] and is_stored(1, revision: 2, stored)
@@ -1616,17 +1510,16 @@ test "of surveys in both units that are sent at once for one revision, just one 
   with_server(() => {
     add_edited_link()
     replies = simulate(only: [], () => tasks.map_index(4, i => {
-      if_at(`"2"`)
-        .put("/links/1/profile", Unit.all[i % 2].json_of(samples.with_hill(twenty_hills[i])))
+      resurvey(1, Unit.all[i % 2].json_of(with_hill(twenty_hills[i])), by: if_at(`"2"`))
     }))
 
     accepted = replies.find_where(reply => reply.status() == 200) else panic("none was accepted")
     expect replies.count(reply => is_outdated(reply, present: 3)) == 3
-    expect has_profile(1, revision: 3, hill: twenty_hills[accepted])
+    expect is_stored(1, revision: 3, with_hill(twenty_hills[accepted]))
 
     // A bad body's 400 comes first in feet too.
-    expect if_at(`"2"`).put("/links/1/profile", mesa_at(["1000", "1000.01"])).status() == 400
-    expect if_at(`"2"`).put("/links/99/profile", mesa_json()).status() == 404
+    expect resurvey(1, mesa_at(["1000", "1000.01"]), by: if_at(`"2"`)).status() == 400
+    expect resurvey(99, mesa_json(), by: if_at(`"2"`)).status() == 404
   })
 }
 
@@ -1643,7 +1536,7 @@ test "a map's code for no data is refused as ground, in either unit" {
     expect_bad_survey(json.encode(sunken), "tower_b.ground_m", "must be -500 to 10000")
     expect answers_at("/links") == "1@1=0.86"
 
-    expect put_profile(1, ridge_json(hill: -500)).status() == 200
+    expect resurvey(1, ridge_json(hill: -500)).status() == 200
     expect answer_in(report(1)) == (2, "0.17")
     expect report(1).json_at("obstacle") == `{"distance_m":5000.00,"ground_m":10.00}`
 
@@ -1651,7 +1544,7 @@ test "a map's code for no data is refused as ground, in either unit" {
       expect_bad_survey(mesa_json(hill: hill), "points[1].ground_ft", "must be -1640.43 to")
     }
 
-    expect put_profile(1, mesa_json(hill: "-1640.43")).status() == 200
+    expect resurvey(1, mesa_json(hill: "-1640.43")).status() == 200
     expect anonymous().get("/links/1").json_at("profile.points.1.ground_m") == "-500.00"
     expect answers_at("/links") == "1@3=0.17"
     expect report(1).json_at("obstacle") == `{"distance_m":4998.72,"ground_m":10.06}`
@@ -1673,7 +1566,7 @@ test "a stored link with lower ground keeps its answers, but its next survey has
     expect register_paths.all(path => answers_at(path) == "1@1=0.17")
     expect plans_in(ask(1, "k=0.67")) == "(30.00, 30.00) (30.00, 30.00) (30.00, 30.00)"
 
-    expect set_antennas(if_at(`"1"`), 1, "35", "45").int_at("revision") == 2
+    expect set_antennas(1, "35", "45", by: if_at(`"1"`)).int_at("revision") == 2
     expect answer_in(report(1)) == (2, "0.16")
     kill()
     start([])
@@ -1681,8 +1574,8 @@ test "a stored link with lower ground keeps its answers, but its next survey has
     expect is_stored(1, revision: 2, samples.with_heights(35, 45, [(5_000, 10), (20_000, -9_999)]))
 
     own_profile = anonymous().get("/links/1").json_at("profile")
-    expect is_refused_at(put_profile(1, own_profile), "points[1].ground_m")
-    expect put_profile(1, ridge_json()).status() == 200
+    expect is_refused(resurvey(1, own_profile), field: "points[1].ground_m")
+    expect resurvey(1, ridge_json()).status() == 200
     expect answer_in(report(1)) == (3, "0.86")
   })
 }
@@ -1710,8 +1603,8 @@ type Spot = (Str, Str)  // a point's distance and ground
 
 fn Survey.profile_json(self, unit: Unit) -> Text {
   unit.json_of(match self {
-    :blocked => samples.with_hill(120)
-    :marginal => samples.with_points([(10_000, 86.03)])
+    :blocked => with_hill(120)
+    :marginal => with_points([(10_000, 86.03)])
     :uphill => samples.uphill()
     :downhill => samples.downhill()
   })
@@ -1720,7 +1613,7 @@ fn Survey.profile_json(self, unit: Unit) -> Text {
 data ModelLink {
   id: Int,
   survey: Survey,
-  name: Text = "ridge",
+  name: Text = "link",
   revision: Int = 1,
   is_flagged: Bool = false,
   is_raised: Bool = false,
@@ -1817,11 +1710,11 @@ test "the server agrees with a plain list of links" (
       match action {
         :add(survey, unit) => {
           last_id += 1
-          expect add_profile(survey.profile_json(unit)).int_at("id") == last_id
+          expect add_link(survey.profile_json(unit)).int_at("id") == last_id
           model.push(ModelLink { id: last_id, survey })
         }
         :resurvey(id, named, survey, unit) => {
-          reply = named.client().put("/links/{id}/profile", survey.profile_json(unit))
+          reply = resurvey(id, survey.profile_json(unit), by: named.client())
           if expect_outcome(model, id, named, reply, 200) is some(at) {
             model[at].survey = survey
             model[at].is_raised = false
@@ -1829,7 +1722,7 @@ test "the server agrees with a plain list of links" (
           }
         }
         :raise_antennas(id, named) => {
-          reply = set_antennas(named.client(), id, "5000", "6000")
+          reply = set_antennas(id, "5000", "6000", by: named.client())
           if expect_outcome(model, id, named, reply, 200) is some(at) {
             model[at].is_raised = true
             model[at].revision += 1
@@ -1889,7 +1782,7 @@ fn expect_outcome(model: [ModelLink], id: Int, named: Named, reply: Reply, accep
 }
 
 fn set_up_planner(name: Str) -> Customer {
-  _ = resurvey(add_link(name, 50).int_at("id"), 63)
+  _ = resurvey(add_link(with_hill(50), name).int_at("id"), with_hill(63))
   Customer { people: [anonymous()] }
 }
 

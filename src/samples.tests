@@ -4,6 +4,7 @@ import ./feet { Feet, GroundInFeet, PointInFeet, ProfileInFeet, TowerInFeet }
 import ./profile { AntennaHeight, Distance, GroundHeight, Megahertz, Meters, Point, Profile, Tower }
 
 // A 40 km link at 6 GHz, with both antennas 100 m above sea level and a hill halfway along.
+// It has a point on each side of the hill, which tells it from Ridge.
 pub fn with_hill(height: GroundHeight) -> Profile {
   tower = Tower { ground_m: 70, antenna_m: 30 }
   Profile {
@@ -27,10 +28,10 @@ pub fn with_points(points: [(Distance, GroundHeight)]) -> Profile {
   }
 }
 
-// README.md's link, with its hill at this height.
+// README.md's Ridge, with its hill at this height. No other sample goes by that name.
 pub fn ridge(hill: GroundHeight = 50) -> Profile { with_points([(5_000, 10), (20_000, hill)]) }
 
-// README.md's survey in feet, with its hill at this height.
+// README.md's Mesa, which is surveyed in feet, with its hill at this height.
 pub fn mesa(hill: GroundInFeet = 164) -> ProfileInFeet {
   tower = TowerInFeet { ground_ft: 230, antenna_ft: 100 }
   ProfileInFeet {

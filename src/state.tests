@@ -10,7 +10,7 @@ fn is_allowed(before: State, make_edit: fn(edit State)) -> Bool {
 }
 
 fn add_link(edit state: State, id: Int) {
-  state.links.insert(id, Link { name: "ridge", profile: Frozen.of(samples.with_hill(50)) })
+  state.links.insert(id, Link { name: "link", profile: Frozen.of(samples.with_hill(50)) })
   state.last_id = max(state.last_id, id)
 }
 
@@ -41,7 +41,7 @@ test "an edited profile gets a higher revision" {
 }
 
 fn link_with(profile: Profile, revision: Int) -> Link {
-  Link { name: "ridge", revision, profile: Frozen.of(profile) }
+  Link { name: "link", revision, profile: Frozen.of(profile) }
 }
 
 // Returns whether the rules let a link that has one profile, or a new link, be given another.

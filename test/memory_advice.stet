@@ -47,7 +47,11 @@ fn Register.profile_json(self) -> Text {
 fn write(api: web.Client, method: Str, path: Url, body: Str, key: Text?) {
   var headers = List<(Str, Str)>()
   if key is some(text) { headers.push(("idempotency-key", text)) }
-  _ = api.request(path, web.Request { method, headers, body: :bytes("application/json", body.bytes) })
+  _ = api.request(path, web.Request {
+    method,
+    headers,
+    body: :bytes("application/json", body.bytes),
+  })
 }
 
 pub fn Register.fill(self, api: web.Client, caller_count: Int) {
