@@ -15,24 +15,12 @@ import ./scenes/api {
   heights, if_at, is_outdated, is_refused, is_stored, listed_ids, margin_in, plans_in,
   register_paths, rename, report, resurvey, set_antennas,
 }
+import ./scenes/drafts { Draft, Unit, draft }
 import ./state { Name }
 
 with scenarios
 
-fn with_server(scenario: fn()) { scenarios.run(main, scenario) }
-
-// The JSON of a 1 km profile that has points at these distances.
-fn profile_at(distances: [Str]) -> Text {
-  points = distances.map(distance => `{"ground_m":0,"distance_m":` + distance + "}").join(",")
-  tower = `{"ground_m":0,"antenna_m":30}`
-  `{"length_m":1000,"frequency_mhz":6000,"tower_a":`
-    + tower
-    + `,"tower_b":`
-    + tower
-    + `,"points":[`
-    + points
-    + "]}"
-}
+pub fn with_server(scenario: fn()) { scenarios.run(main, scenario) }
 
 test "links are numbered in order, even across a crash" {
   with_server(() => {
@@ -42,35 +30,6 @@ test "links are numbered in order, even across a crash" {
     kill()
     start([])
     expect add_link(with_hill(20), "valley").int_at("id") == 2
-  })
-}
-
-test "distances have to increase strictly" {
-  with_server(() => {
-    expect is_refused(add_link(profile_at(["500", "500"])), saying: "strictly increase")
-    expect is_refused(add_link(profile_at(["100", "500", "499.99"])), saying: "strictly increase")
-    expect add_link(profile_at(["500", "500.01"])).int_at("id") == 1
-  })
-}
-
-test "every point has to lie between the towers" {
-  with_server(() => {
-    expect is_refused(add_link(profile_at(["500", "1000"])), saying: "between the two towers")
-    expect is_refused(add_link(profile_at(["1000.01"])), saying: "between the two towers")
-    expect is_refused(add_link(profile_at(["0", "500"])), field: "profile.points[0].distance_m")
-    expect is_refused(add_link(profile_at(["-1", "500"])), field: "profile.points[0].distance_m")
-    expect add_link(profile_at(["0.01", "999.99"])).int_at("id") == 1
-  })
-}
-
-test "a link needs a name, a point, and measurements that make sense" {
-  with_server(() => {
-    good = profile_at(["500"])
-    expect is_refused(add_link(with_hill(50), ""), field: "name")
-    expect is_refused(add_link(profile_at([])), saying: "1 to 10,000 points")
-    expect is_refused(add_link(profile_at(["500.001"])), field: "profile.points[0].distance_m")
-    expect is_refused(add_link(good.replace("6000", "0")), field: "profile.frequency_mhz")
-    expect is_refused(add_link(good.replace("30", "-1")), field: "profile.tower_a.antenna_m")
   })
 }
 
@@ -161,17 +120,6 @@ test "an edit makes a new revision, which outlasts a crash" {
     kill()
     start([])
     expect is_stored(1, revision: 2, with_hill(63))
-  })
-}
-
-test "a refused edit changes nothing" {
-  with_server(() => {
-    _ = add_link(with_hill(50))
-    expect is_refused(resurvey(1, profile_at(["600", "500"])), saying: "strictly increase")
-    expect is_refused(resurvey(1, profile_at(["1000"])), saying: "between the two towers")
-    expect is_stored(1, revision: 1, with_hill(50))
-    expect resurvey(2, with_hill(63)).status() == 404
-    expect anonymous().get("/links/2").status() == 404
   })
 }
 
@@ -343,7 +291,7 @@ test "a missing link gets 404 and a bad body 400, whichever revision is named" {
       expect planner.patch("/links/99", `{"flagged":true}`).status() == 404
       expect planner.delete("/links/99").status() == 404
 
-      unordered = profile_at(["600", "500"])
+      unordered = draft(samples.level()).at(["600", "500"])
       expect is_refused(resurvey(1, unordered, by: planner), saying: "strictly increase")
       for labels in [`{"name":""}`, `{"flaged":true}`, `{"flagged"`] {
         expect planner.patch("/links/1", labels).status() == 400
@@ -547,7 +495,7 @@ test "with unequal towers, it matters which is tower A" {
 
 test "each end of the range is reported, and listed in its place" {
   with_server(() => {
-    _ = add_link(profile_at(["500"]))
+    _ = add_link(samples.level())
     hills: List<GroundHeight> = [86.02, 86.03, 86.04]
     for hill in hills { _ = add_link(with_points([(10_000, hill)])) }
 
@@ -1195,100 +1143,6 @@ test "surveys in feet are kept and answered in meters, and a link's next may be 
   })
 }
 
-test "points that round to one distance, or onto a tower, are refused and never dropped" {
-  with_server(() => {
-    add_ridge()
-    refusals: List<(Text, Text)> = [
-      (mesa_at(["1000", "1000.01"]), "strictly increase"),
-      (mesa_at(["1000", "2000", "1999"]), "strictly increase"),
-      (mesa_at(["1000", "130999.99"]), "between the two towers"),
-      (mesa_at(["131001"]), "between the two towers"),
-      (mesa_at([]), "1 to 10,000 points"),
-    ]
-
-    for (survey, reason) in refusals {
-      expect is_refused(resurvey(1, survey), saying: reason)
-        and is_refused(add_link(survey), saying: reason)
-    }
-
-    expect_bad_survey(mesa_at(["0.01"]), "points[0].distance_ft", "must be 0.02 to")
-    expect is_stored(1, revision: 1, samples.ridge())
-
-    id = add_link(mesa_at(["0.02", "1000.01", "1000.02", "130999.98"])).int_at("id")
-    link = anonymous().get("/links/2")
-    expect id == 2 and link.int_at("profile.points.size") == 4
-    expect List.filled_by(4, i => link.json_at("profile.points.{i}.distance_m"))
-      == ["0.01", "304.80", "304.81", "39928.79"]
-  })
-}
-
-fn ridge_at(distances: [Str]) -> Text {
-  profile_at(distances).replace(`"length_m":1000`, `"length_m":40000`)
-}
-
-test "a refusal names the first point that's misplaced, and the rule that it breaks" {
-  with_server(() => {
-    add_ridge()
-    var distances = List.filled_by(10_000, i => "{3 * (i + 1)}")
-    distances[7_000] = "21000"
-    repeated = ridge_at(distances.map(distance => distance[..]))
-    refusals: List<(Text, Text, Text)> = [
-      (repeated, "points[7000].distance_m", "strictly increase"),
-      (ridge_at(["5000", "45000", "20000"]), "points[1].distance_m", "between the two towers"),
-      (ridge_at(["5000", "20000", "10000"]), "points[2].distance_m", "strictly increase"),
-      (mesa_at(["100", "1000", "1000.01"]), "points[2].distance_ft", "strictly increase"),
-      (mesa_at(["100", "130999.99"]), "points[1].distance_ft", "between the two towers"),
-    ]
-
-    for (survey, field, reason) in refusals { expect_bad_survey(survey, field, reason) }
-    expect listed_ids("") == [1] and is_stored(1, revision: 1, samples.ridge())
-  })
-}
-
-// A distance in tenths of a link's length, so that points often repeat, or reach tower B.
-type Tenths = Int where 1 <= it <= 11
-
-type Places = List<Tenths> where 1 <= it.size <= 8
-
-// A profile is accepted or refused as a whole, so its first misplaced point is the one that ends
-// the shortest beginning of it that's refused.
-test "any misplaced point is named once every point before it is in place" (
-  drawn: Places,
-  is_sorted: Bool,
-  unit: Unit,
-) {
-  places = if is_sorted { drawn.sorted() } else { drawn }
-  is_valid = List.filled_by(places.size, last => {
-    places[..=last] == Set.of(places[..=last]).keys().filter(place => place < 10).sorted()
-  })
-
-  distances = places.map(place => "{place * if unit is :feet { 13_100 } else { 4_000 }}")
-  listed = distances.map(distance => distance[..])
-  (survey, suffix) = if unit is :feet { (mesa_at(listed), "ft") } else { (ridge_at(listed), "m") }
-  with_server(() => {
-    add_ridge()
-    if is_valid.find(false) is some(at) {
-      reason = if places[at] >= 10 { "between the two towers" } else { "strictly increase" }
-      expect_bad_survey(survey, "points[{at}].distance_{suffix}", reason)
-    } else {
-      expect resurvey(1, survey).status() == 200 and add_link(survey).status() == 201
-    }
-  })
-}
-
-test "a missing, unknown or out-of-range field is reported before a misplaced point" {
-  with_server(() => {
-    add_ridge()
-    for (survey, unit) in [(ridge_at(["9", "9", "777"]), "m"), (mesa_at(["9", "9", "777"]), "ft")] {
-      (last, field) = ("\"distance_{unit}\":777", "points[2].distance_{unit}")
-      missing = survey.replace("{last},", "").replace(",{last}", "")
-      expect_bad_survey(missing, field, "is needed")
-      expect_bad_survey(survey.replace("777", `777,"x":1`), "points[2].x", "isn't a known field")
-      expect_bad_survey(survey.replace("777", "0"), field, "must be 0.0")
-    }
-  })
-}
-
 // A length's lowest and highest values in feet, each with its meters, and one step past each.
 table LimitInFeet | lowest: (Str, Str)      | highest: (Str, Str)          | past: (Str, Str) {
   length          | ("0.05", "0.02")        | ("3280839.91", "1000000.00") | ("0.01", "3280839.92")
@@ -1451,7 +1305,7 @@ test "a profile's other mistakes are told in its own unit" {
 
     // These have more problems than a refusal lists.
     expect_bad_survey(mesa_at(List.filled(200, "1.001")), "points[0].distance_ft", "2 digits")
-    with_trees = profile_at(List.filled(200, `1,"tree_ft":9`))
+    with_trees = draft(samples.level()).add("points[0].tree_ft", "9").at(List.filled(200, "1"))
     expect_bad_survey(with_trees, "points[0].tree_ft", "isn't a known field")
 
     expect_bad_survey("\{}", "length_m", "is needed")
@@ -1459,20 +1313,11 @@ test "a profile's other mistakes are told in its own unit" {
   })
 }
 
-type Unit = meters | feet
-
-fn Unit.json_of(self, profile: Profile) -> Text {
-  match self {
-    :meters => json.encode(profile)
-    :feet => json.encode(samples.in_feet(profile))
-  }
-}
-
 test "a link gets the same answers whichever unit it came in" (seed: u64, k: Factor) {
   profile = samples.likely(seed)
   with_server(() => {
     replies = Unit.all.map(unit => {
-      id = add_link(unit.json_of(profile)).int_at("id")
+      id = add_link(unit.draft_of(profile)).int_at("id")
       expect is_stored(id, revision: 1, profile)
       [report(id), ask(id, "k={k}")].map(reply => reply.body.replace("\"id\":{id},", ""))
     })
@@ -1510,7 +1355,7 @@ test "of surveys in both units that are sent at once for one revision, just one 
   with_server(() => {
     add_edited_link()
     replies = simulate(only: [], () => tasks.map_index(4, i => {
-      resurvey(1, Unit.all[i % 2].json_of(with_hill(twenty_hills[i])), by: if_at(`"2"`))
+      resurvey(1, Unit.all[i % 2].draft_of(with_hill(twenty_hills[i])), by: if_at(`"2"`))
     }))
 
     accepted = replies.find_where(reply => reply.status() == 200) else panic("none was accepted")
@@ -1601,8 +1446,8 @@ table Survey | factor: Str | obstacle: Spot         | first: Spot           | ma
 
 type Spot = (Str, Str)  // a point's distance and ground
 
-fn Survey.profile_json(self, unit: Unit) -> Text {
-  unit.json_of(match self {
+fn Survey.draft(self, unit: Unit) -> Draft {
+  unit.draft_of(match self {
     :blocked => with_hill(120)
     :marginal => with_points([(10_000, 86.03)])
     :uphill => samples.uphill()
@@ -1710,11 +1555,11 @@ test "the server agrees with a plain list of links" (
       match action {
         :add(survey, unit) => {
           last_id += 1
-          expect add_link(survey.profile_json(unit)).int_at("id") == last_id
+          expect add_link(survey.draft(unit)).int_at("id") == last_id
           model.push(ModelLink { id: last_id, survey })
         }
         :resurvey(id, named, survey, unit) => {
-          reply = resurvey(id, survey.profile_json(unit), by: named.client())
+          reply = resurvey(id, survey.draft(unit), by: named.client())
           if expect_outcome(model, id, named, reply, 200) is some(at) {
             model[at].survey = survey
             model[at].is_raised = false

@@ -79,6 +79,12 @@ pub fn with_heights(
   }
 }
 
+// A 1 km link over level ground, which clears at the bottom of the range.
+pub fn level() -> Profile {
+  tower = Tower { ground_m: 0, antenna_m: 30 }
+  Profile { ..with_points([(500, 0)]), length_m: 1_000, tower_a: tower, tower_b: tower }
+}
+
 // Its antennas are 150 m and 60 m above sea level. The hill near the low one needs 0.77.
 pub fn downhill() -> Profile {
   Profile {

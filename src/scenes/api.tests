@@ -4,12 +4,17 @@ import json
 import server/scenarios { Reply, TestClient, anonymous }
 import ../profile { Profile }
 import ../samples
+import ./drafts { Draft }
 
 // What can be sent as a profile.
 pub trait Sendable { body(self) -> Text }
 
 pub Profile is Sendable {
   fn body(self) -> Text { json.encode(self) }
+}
+
+pub Draft is Sendable {
+  fn body(self) -> Text { @json() }
 }
 
 pub Text is Sendable {
