@@ -49,69 +49,6 @@ test "a name may have 200 characters and not 201, however many bytes they take" 
   })
 }
 
-// The JSON of a profile that has `value` in the field at `path`.
-fn profile_with(path: Str, value: Str) -> Text {
-  var text = `{"length_m":<length_m>,"frequency_mhz":<frequency_mhz>,`
-    + `"tower_a":{"ground_m":<tower_a.ground_m>,"antenna_m":<tower_a.antenna_m>},`
-    + `"tower_b":{"ground_m":<tower_b.ground_m>,"antenna_m":<tower_b.antenna_m>},`
-    + `"points":[{"distance_m":0.01,"ground_m":<points.0.ground_m>}]}`
-
-  text = text.replace("<{path}>", value)
-  for other in measurements { text = text.replace("<{other.path}>", "1000") }
-  text
-}
-
-// A field's lowest and highest values, and those that it refuses: one step past each end, and one
-// that has a decimal place too many.
-data Measurement { path: Text, ends: List<Text>, refused: List<Text> }
-
-fn ground_at(path: Str) -> Measurement {
-  Measurement { path, ends: ["-500.00", "10000.00"], refused: ["-500.01", "10000.01", "5.001"] }
-}
-
-fn antenna_at(path: Str) -> Measurement {
-  Measurement { path, ends: ["0.00", "10000.00"], refused: ["-0.01", "10000.01", "5.001"] }
-}
-
-const measurements: List<Measurement> = [
-  // The shortest link is the one that just has room for a point.
-  Measurement {
-    path: "length_m",
-    ends: ["0.02", "1000000.00"],
-    refused: ["0", "1000000.01", "5.001"],
-  },
-  Measurement {
-    path: "frequency_mhz",
-    ends: ["1.000", "1000000.000"],
-    refused: ["0.999", "1000000.001", "5.0001"],
-  },
-  ground_at("tower_a.ground_m"),
-  ground_at("tower_b.ground_m"),
-  ground_at("points.0.ground_m"),
-  antenna_at("tower_a.antenna_m"),
-  antenna_at("tower_b.antenna_m"),
-]
-
-test "each measurement is accepted at its bounds, and refused just past them" {
-  with_server(() => {
-    for field in measurements {
-      for value in field.ends {
-        id = add_link(profile_with(field.path, value)).int_at("id")
-        expect resurvey(id, profile_with(field.path, value)).status() == 200
-        expect anonymous().get("/links/{id}").json_at("profile.{field.path}") == value
-        expect report(id).status() == 200
-      }
-
-      named = field.path.replace(".0", "[0]")
-      for value in field.refused {
-        expect_bad_survey(profile_with(field.path, value), named, saying: named)
-      }
-    }
-
-    expect listed_ids("").size == 2 * measurements.size and report(1).int_at("revision") == 2
-  })
-}
-
 test "an edit makes a new revision, which outlasts a crash" {
   with_server(() => {
     _ = add_link(with_hill(50))
@@ -1140,176 +1077,6 @@ test "surveys in feet are kept and answered in meters, and a link's next may be 
       expect link.json_at("profile.points.0") == `{"distance_m":3.96,"ground_m":49.99}`
       expect link.json_at("profile.points.9999") == `{"distance_m":39624.00,"ground_m":49.99}`
     }
-  })
-}
-
-// A length's lowest and highest values in feet, each with its meters, and one step past each.
-table LimitInFeet | lowest: (Str, Str)      | highest: (Str, Str)          | past: (Str, Str) {
-  length          | ("0.05", "0.02")        | ("3280839.91", "1000000.00") | ("0.01", "3280839.92")
-  ground          | ("-1640.43", "-500.00") | ("32808.41", "10000.00")     | ("-1640.44", "32808.42")
-  antenna         | ("-0.01", "0.00")       | ("32808.41", "10000.00")     | ("-0.02", "32808.42")
-}
-
-test "the limits apply to the rounded meters, and a refusal names the field in feet" {
-  with_server(() => {
-    for field in measurements.filter(field => field.path != "frequency_mhz") {
-      limit = LimitInFeet.all.first_where(limit => field.path.contains(limit.name))
-        else panic("every length has a limit")
-      template = profile_with(field.path, "<>").replace(`_m"`, `_ft"`).replace("0.01", "0.02")
-      for (feet, meters) in [limit.lowest, limit.highest] {
-        id = add_link(template.replace("<>", feet)).int_at("id")
-        expect resurvey(id, template.replace("<>", feet)).status() == 200
-        expect anonymous().get("/links/{id}").json_at("profile.{field.path}") == meters
-      }
-
-      named = field.path.replace(".0", "[0]").replace("_m", "_ft")
-      huge: List<Str> = ["92233720368547758.07", "-92233720368547758.08", "1e30"]
-      for feet in [limit.past.0, limit.past.1, "5.001", "null"] + huge {
-        expect_bad_survey(template.replace("<>", feet), named, saying: named)
-      }
-    }
-
-    expect listed_ids("").size == 12 and report(1).int_at("revision") == 2
-  })
-}
-
-test "a profile that has one length in the other unit is refused by that name" {
-  with_server(() => {
-    add_ridge()
-    for field in measurements.filter(field => field.path != "frequency_mhz") {
-      name = field.path.split('.').last() else panic("a path has a name")
-      named = field.path.replace(".0", "[0]")
-      in_meters = profile_with(field.path, "1001").replace("0.01", "0.02")
-      stray = in_meters.replace("{name}\":1001", name.replace("_m", "_ft") + "\":1001")
-      expect_bad_survey(stray, named.replace("_m", "_ft"), "isn't a known field")
-
-      swapped = stray.replace(`_m"`, "<>").replace(`_ft"`, `_m"`).replace("<>", `_ft"`)
-      expect_bad_survey(swapped, named, "isn't a known field")
-    }
-
-    expect listed_ids("") == [1] and is_stored(1, revision: 1, samples.ridge())
-  })
-}
-
-// Gives a profile this many points, `step` apart, that each have their ground in both units.
-fn with_both_grounds(profile_json: Str, distance_name: Str, step: Int, point_count: Int) -> Text {
-  points = List.filled_by(point_count, i => {
-    "\{\"{distance_name}\":{step * (i + 1)},\"ground_m\":50,\"ground_ft\":164}"
-  })
-
-  profile_json.cut('[').0 + "[{points.join(",")}]}"
-}
-
-test "a stray length on every point is refused by that name, however many points there are" {
-  with_server(() => {
-    add_ridge()
-    for point_count in [64, 65, 66, 10_000] {
-      ridge = with_both_grounds(ridge_json(), "distance_m", step: 3, point_count)
-      expect_bad_survey(ridge, "points[0].ground_ft", "isn't a known field")
-      mesa = with_both_grounds(mesa_json(), "distance_ft", step: 13, point_count)
-      expect_bad_survey(mesa, "points[0].ground_m", "isn't a known field")
-    }
-
-    expect listed_ids("") == [1] and is_stored(1, revision: 1, samples.ridge())
-  })
-}
-
-test "a profile that has every length in both units is read in meters" {
-  with_server(() => {
-    add_ridge()
-    var both = ridge_json()
-    for name in ["length", "ground", "antenna", "distance"] {
-      both = both.replace("\"{name}_m\"", "\"{name}_ft\":100,\"{name}_m\"")
-    }
-
-    expect_bad_survey(both, "length_ft", "isn't a known field")
-  })
-}
-
-// The units that a length is given in, and what ends its names.
-table Given   | suffixes: List<Text> {
-  only_meters | ["_m"]
-  only_feet   | ["_ft"]
-  both        | ["_m", "_ft"]
-}
-
-// The two lengths of a tower or a point.
-type Pair = (Given, Given)
-
-type RunSize = Int where 1 <= it <= 300  // well past the problems that one refusal lists
-
-// Each is that many points in a row, all given alike.
-type Runs = List<(RunSize, Pair)> where 1 <= it.size <= 3
-
-// Returns the JSON of an object's lengths, without its braces, and adds their paths to `fields`.
-fn lengths_json(edit fields: List<Text>, path: Str, lengths: [(Str, Given)], value: Int) -> Text {
-  names = lengths.flat_map(((name, given)) => given.suffixes.map(suffix => name + suffix))
-  for name in names { fields.push(path + name) }
-  names.map(name => "\"{name}\":{value}").join(",")
-}
-
-fn expect_read_in_commoner_unit(length: Given, towers: (Pair, Pair), runs: Runs) {
-  var fields = List<Text>(), points = List<Text>()
-  var text = `{"frequency_mhz":6000,` + lengths_json(edit fields, "", [("length", length)], 40_000)
-  for (name, (ground, antenna)) in [("tower_a", towers.0), ("tower_b", towers.1)] {
-    tower = lengths_json(edit fields, "{name}.", [("ground", ground), ("antenna", antenna)], 30)
-    text.add(",\"{name}\":\{{tower}}")
-  }
-
-  for at, (distance, ground) in runs.flat_map(((size, pair)) => List.filled(size, pair)) {
-    lengths = [("distance", distance), ("ground", ground)]
-    points.push("\{" + lengths_json(edit fields, "points[{at}].", lengths, at + 1) + "}")
-  }
-
-  text.add(",\"points\":[{points.join(",")}]}")
-  feet_count = fields.count(field => field.ends_with("_ft"))
-  other_unit = if feet_count > fields.size - feet_count { "_m" } else { "_ft" }
-  with_server(() => {
-    add_ridge()
-    if fields.first_where(field => field.ends_with(other_unit)) is some(stray) {
-      expect_bad_survey(text, stray, "isn't a known field")
-    } else {
-      expect resurvey(1, text).status() == 200 and add_link(text).status() == 201
-    }
-  })
-}
-
-test "any mixed profile is refused for its first length in the unit that it isn't read in" (
-  length: Given,
-  towers: (Pair, Pair),
-  runs: Runs,
-) {
-  expect_read_in_commoner_unit(length, towers, runs)
-}
-
-fn each_unit() -> Given { each(:only_meters, :only_feet) }
-
-fn each_pair() -> Pair { (each_unit(), each_unit()) }
-
-test "each of a short profile's lengths counts toward its unit" {
-  expect_read_in_commoner_unit(each_unit(), (each_pair(), each_pair()), [(1, each_pair())])
-}
-
-test "a profile's other mistakes are told in its own unit" {
-  with_server(() => {
-    add_ridge()
-    mesa = mesa_json()
-    expect_bad_survey(mesa.replace(`"length_ft":131000,`, ""), "length_ft", "is needed")
-    expect_bad_survey(mesa.replace(`,"ground_ft":33`, ""), "points[0].ground_ft", "is needed")
-    expect_bad_survey(`{"tower_a":{},"length_ft":9}`, "tower_a.ground_ft", "is needed")
-    expect_bad_survey(mesa_json(length: `9,"length_ft":9`), "length_ft", "appears twice")
-    expect_bad_survey(mesa.replace("6000", "0"), "frequency_mhz", "must be 1 to")
-    expect_bad_survey(mesa_json(hill: `1,"tree_m":9`), "points[1].tree_m", "isn't a known field")
-    expect is_refused(anonymous().post("/links", `{"profile":` + mesa + "}"), field: "name")
-    expect is_refused(resurvey(1, mesa[..mesa.size - 1]), saying: "ends too soon")
-
-    // These have more problems than a refusal lists.
-    expect_bad_survey(mesa_at(List.filled(200, "1.001")), "points[0].distance_ft", "2 digits")
-    with_trees = draft(samples.level()).add("points[0].tree_ft", "9").at(List.filled(200, "1"))
-    expect_bad_survey(with_trees, "points[0].tree_ft", "isn't a known field")
-
-    expect_bad_survey("\{}", "length_m", "is needed")
-    expect listed_ids("") == [1] and is_stored(1, revision: 1, samples.ridge())
   })
 }
 

@@ -10,6 +10,9 @@ type Members = List<(Text, Text)>
 // "points[0]". The profile's own members are under "".
 pub type Draft { objects: Map<Text, Members> = Map() }
 
+// Starts with no fields.
+pub fn Draft.new() -> Draft { Draft {} }
+
 // Starts from a valid profile, in meters or in feet.
 pub fn draft(profile: any Json) -> Draft {
   document = json.parse(json.encode(profile))
