@@ -7,13 +7,12 @@ import server/request_search
 import server/scenarios {
   Reply, TestClient, anonymous, becomes_true, kill, power_loss, set_disk_fault, start,
 }
-import ./clearance { Factor }
 import ./profile { AntennaHeight, Distance, GroundHeight, Profile, Tower }
-import ./samples { with_hill, with_points }
+import ./samples { ridge, with_hill, with_points }
 import ./scenes/api {
-  add_link, add_ridge, answer_in, answers_at, answers_in, ask, downloaded, expect_bad_survey,
-  heights, if_at, is_outdated, is_refused, is_stored, listed_ids, margin_in, plans_in,
-  register_paths, rename, report, resurvey, set_antennas,
+  add_edited_link, add_link, add_ridge, answer_in, answers_at, answers_in, ask, downloaded,
+  expect_bad_survey, heights, if_at, is_outdated, is_refused, is_stored, listed_ids, margin_in,
+  plans_in, register_paths, rename, report, resurvey, set_antennas,
 }
 import ./scenes/drafts { Draft, Unit, draft }
 import ./state { Name }
@@ -173,14 +172,6 @@ test "a removed link's answer is gone, and the next link doesn't inherit it" {
     expect add_link(with_hill(20)).int_at("id") == 2
     expect answer_in(report(2)) == (1, "0.48")
   })
-}
-
-// Adds link 1 and edits it, so that it's at revision 2 with a factor of 1.19.
-fn add_edited_link() {
-  _ = add_link(with_hill(50))
-  expect answer_in(report(1)) == (1, "0.86")
-  expect resurvey(1, with_hill(60), by: if_at(`"1"`)).int_at("revision") == 2
-  expect answer_in(report(1)) == (2, "1.19")
 }
 
 test "a survey that doesn't name the present revision is refused, and changes nothing" {
@@ -721,7 +712,7 @@ test "bad heights get 400 and a missing link 404, whichever revision is named" {
       expect set_antennas(99, "40", "40", by: planner).status() == 404
     }
 
-    expect is_stored(1, revision: 1, samples.ridge())
+    expect is_stored(1, revision: 1, ridge())
   })
 }
 
@@ -811,7 +802,7 @@ test "plans keep to the limits that were sent, and asking changes no later answe
     expect plans_in(low) == "null null null" and low.json_at("k_at_limits") == "0.76"
     expect margin_in(low) == (1, "-10.27", "20000.00/50.00")
 
-    expect answer_in(report(1)) == (1, "0.86") and is_stored(1, revision: 1, samples.ridge())
+    expect answer_in(report(1)) == (1, "0.86") and is_stored(1, revision: 1, ridge())
     expect register_paths.all(path => answers_at(path) == "1@1=0.86")
     expect plans_in(ask(1, "k=0.67")) == "(50.54, 30.00) (30.00, 50.54) (40.27, 40.27)"
   })
@@ -904,7 +895,7 @@ test "a plan can be sent back as it came, and later plans are for the new revisi
     expect margin_in(ask(1, "k=0.67")) == (3, "0.00", "20000.00/50.00")
     expect plans_in(ask(1, "k=0.67")) == "(40.27, 40.27) (40.27, 40.27) (40.27, 40.27)"
 
-    _ = resurvey(1, samples.ridge(hill: 60))
+    _ = resurvey(1, ridge(hill: 60))
     expect margin_in(ask(1, "k=0.67")) == (4, "-20.27", "20000.00/60.00")
     expect ask(1, "k=0.67").json_at("raise_both") == heights("50.27", "50.27")
 
@@ -936,7 +927,7 @@ test "plans that race edits are each wholly for one revision, and never go back"
       if i > 0 { return List.filled_by(4, _ => advice_in(ask_of_ridge())) }
       expect set_antennas(1, "40.27", "40.27").status() == 200
       expect advice_in(ask_of_ridge()) == ridge_moments[1]
-      expect resurvey(1, samples.ridge(hill: 60)).status() == 200
+      expect resurvey(1, ridge(hill: 60)).status() == 200
       [advice_in(ask_of_ridge())]
     }))
 
@@ -989,177 +980,10 @@ test "whatever fails while the antennas are set, plans are for the profile that'
       if i == 0 { set_antennas(1, "40.27", "40.27") } else { ask_of_ridge() }
     }))
 
-    stored = if is_stored(1, revision: 1, samples.ridge()) { 0 } else { 1 }
+    stored = if is_stored(1, revision: 1, ridge()) { 0 } else { 1 }
     if replies[0].end is :status(200) { expect stored == 1 }
     if replies[1].end is :status(200) { expect ridge_moments[..=stored].has(advice_in(replies[1])) }
     expect advice_in(ask_of_ridge()) == ridge_moments[stored]
-  })
-}
-
-// The JSON of a profile in feet, whose towers are each a ground and an antenna.
-fn in_feet(length: Str, a: (Str, Str), b: (Str, Str), points: [(Str, Str)]) -> Text {
-  listed =
-    points.map(((distance, ground)) => "\{\"distance_ft\":{distance},\"ground_ft\":{ground}}")
-  "\{\"length_ft\":{length},\"frequency_mhz\":6000,"
-    + "\"tower_a\":\{\"ground_ft\":{a.0},\"antenna_ft\":{a.1}},"
-    + "\"tower_b\":\{\"ground_ft\":{b.0},\"antenna_ft\":{b.1}},\"points\":[{listed.join(",")}]}"
-}
-
-fn mesa_json(length: Str = "131000", antenna_a: Str = "100", hill: Str = "164") -> Text {
-  in_feet(length, ("230", antenna_a), ("230", "100"), [("16400", "33"), ("65500", hill)])
-}
-
-fn mesa_at(distances: [Str]) -> Text {
-  in_feet("131000", ("230", "100"), ("230", "100"), distances.map(distance => (distance, "164")))
-}
-
-test "surveys in feet are kept and answered in meters, and a link's next may be in either unit" {
-  with_server(() => {
-    added = add_link(mesa_json())
-    expect added.status() == 201 and added.int_at("id") == 1 and added.int_at("revision") == 1
-    expect anonymous().get("/links/1").json_at("profile")
-      == `{"length_m":39928.80,"frequency_mhz":6000.000,`
-        + `"tower_a":{"ground_m":70.10,"antenna_m":30.48},`
-        + `"tower_b":{"ground_m":70.10,"antenna_m":30.48},"points":[`
-        + `{"distance_m":4998.72,"ground_m":10.06},{"distance_m":19964.40,"ground_m":49.99}]}`
-    expect not anonymous().get("/links/1").contains("_ft")
-    expect answer_in(report(1)) == (1, "0.85")
-    expect report(1).json_at("obstacle") == `{"distance_m":19964.40,"ground_m":49.99}`
-    expect ask(1, "k=0.67").json_at("margin_m") == "-9.50"
-    expect ask(1, "k=0.67").json_at("raise_both") == heights("39.98", "39.98")
-    expect downloaded("")[0][4..] == ["39928.80", "6000.000", "clears", "0.85", "19964.40", "49.99"]
-
-    expect resurvey(1, mesa_json(hill: "200"), by: if_at(`"1"`)).int_at("revision") == 2
-    expect answer_in(report(1)) == (2, "1.20")
-    expect report(1).json_at("obstacle") == `{"distance_m":19964.40,"ground_m":60.96}`
-    expect is_outdated(resurvey(1, mesa_json(hill: "200"), by: if_at(`"1"`)), present: 2)
-    expect resurvey(1, samples.ridge()).int_at("revision") == 3
-    expect answer_in(report(1)) == (3, "0.86")
-
-    points = [("1000", "-6.25"), ("2000", "-0.01"), ("3000", "6.24"), ("5031.25", "31.25")]
-    halves = in_feet("10000", ("0.01", "100.01"), ("6.25", "6.25"), points)
-    expect add_link(halves).int_at("id") == 2
-    expect anonymous().get("/links/2").json_at("profile")
-      == `{"length_m":3048.00,"frequency_mhz":6000.000,`
-        + `"tower_a":{"ground_m":0.00,"antenna_m":30.48},`
-        + `"tower_b":{"ground_m":1.91,"antenna_m":1.91},"points":[`
-        + `{"distance_m":304.80,"ground_m":-1.91},{"distance_m":609.60,"ground_m":0.00},`
-        + `{"distance_m":914.40,"ground_m":1.90},{"distance_m":1533.53,"ground_m":9.53}]}`
-    expect answer_in(report(2)) == (1, "0.05")
-
-    expect resurvey(2, mesa_json(antenna_a: "32808.41")).int_at("revision") == 2
-    expect anonymous().get("/links/2").json_at("profile.tower_a.antenna_m") == "10000.00"
-    expect is_refused(resurvey(2, mesa_json(antenna_a: "32808.42")), field: "tower_a.antenna_ft")
-    expect is_refused(resurvey(2, mesa_json(length: "9000000000000000")), field: "length_ft")
-
-    expect is_refused(resurvey(1, mesa_json(hill: "164.005")), field: "points[1].ground_ft")
-    one_in_meters = mesa_json().replace(`"ground_ft":164`, `"ground_m":164`)
-    expect is_refused(resurvey(1, one_in_meters), field: "points[1].ground_m")
-    two_lengths = mesa_json(length: `131000,"length_m":39928.80`)
-    expect is_refused(resurvey(1, two_lengths), field: "length_m")
-    antennas = `{"antenna_a_ft":100,"antenna_b_ft":100}`
-    expect is_refused(anonymous().put("/links/1/antennas", antennas), field: "antenna_a_ft")
-    expect is_refused(ask(1, "k=1&max_a_ft=200"), field: "max_a_ft")
-    expect answer_in(report(1)) == (3, "0.86") and is_stored(1, revision: 3, samples.ridge())
-
-    distances = List.filled_by(10_000, i => "{13 * (i + 1)}")
-    expect add_link(mesa_at(distances.map(distance => distance[..]))).int_at("id") == 3
-    for is_restarted in [false, true] {
-      if is_restarted {
-        kill()
-        start([])
-      }
-
-      expect answer_in(report(3)) == (1, "0.85")
-      expect report(3).json_at("obstacle") == `{"distance_m":19300.85,"ground_m":49.99}`
-      link = anonymous().get("/links/3")
-      expect link.int_at("profile.points.size") == 10_000
-      expect link.json_at("profile.points.0") == `{"distance_m":3.96,"ground_m":49.99}`
-      expect link.json_at("profile.points.9999") == `{"distance_m":39624.00,"ground_m":49.99}`
-    }
-  })
-}
-
-test "a link gets the same answers whichever unit it came in" (seed: u64, k: Factor) {
-  profile = samples.likely(seed)
-  with_server(() => {
-    replies = Unit.all.map(unit => {
-      id = add_link(unit.draft_of(profile)).int_at("id")
-      expect is_stored(id, revision: 1, profile)
-      [report(id), ask(id, "k={k}")].map(reply => reply.body.replace("\"id\":{id},", ""))
-    })
-
-    rows = downloaded("")
-    expect replies[0] == replies[1] and rows[0][1..] == rows[1][1..]
-  })
-}
-
-test "whatever fails, a survey in feet that's sent again under its key is saved once" {
-  with_server(() => {
-    adder = anonymous().with_header("idempotency-key", "add")
-    for _ in 0..2 {
-      expect add_link(mesa_json(), "Mesa", by: adder).int_at("id") == 1
-    }
-
-    expect answer_in(report(1)) == (1, "0.85")
-
-    planner = if_at(`"1"`).with_header("idempotency-key", "survey")
-    reply = simulate(() => resurvey(1, mesa_json(hill: "200"), by: planner))
-    if reply.end is :status(200) { expect answer_in(report(1)) == (2, "1.20") }
-    expect resurvey(1, mesa_json(hill: "200"), by: planner).int_at("revision") == 2
-
-    // These would be stored alike, but they're different bodies.
-    stored = samples.mesa(hill: 200).in_meters()
-    for other in [mesa_json(hill: "200.01"), json.encode(stored)] {
-      expect resurvey(1, other, by: planner).status() == 409
-    }
-
-    expect listed_ids("") == [1] and is_stored(1, revision: 2, stored)
-  })
-}
-
-test "of surveys in both units that are sent at once for one revision, just one is accepted" {
-  with_server(() => {
-    add_edited_link()
-    replies = simulate(only: [], () => tasks.map_index(4, i => {
-      resurvey(1, Unit.all[i % 2].draft_of(with_hill(twenty_hills[i])), by: if_at(`"2"`))
-    }))
-
-    accepted = replies.find_where(reply => reply.status() == 200) else panic("none was accepted")
-    expect replies.count(reply => is_outdated(reply, present: 3)) == 3
-    expect is_stored(1, revision: 3, with_hill(twenty_hills[accepted]))
-
-    // A bad body's 400 comes first in feet too.
-    expect resurvey(1, mesa_at(["1000", "1000.01"]), by: if_at(`"2"`)).status() == 400
-    expect resurvey(99, mesa_json(), by: if_at(`"2"`)).status() == 404
-  })
-}
-
-fn ridge_json(hill: GroundHeight = 50) -> Text { json.encode(samples.ridge(hill)) }
-
-test "a map's code for no data is refused as ground, in either unit" {
-  with_server(() => {
-    add_ridge()
-    for hill in [ridge_json(hill: -9_999), ridge_json(hill: -500.01)] {
-      expect_bad_survey(hill, "points[1].ground_m", "must be -500 to 10000")
-    }
-
-    sunken = Profile { ..samples.ridge(), tower_b: Tower { ground_m: -500.01, antenna_m: 30 } }
-    expect_bad_survey(json.encode(sunken), "tower_b.ground_m", "must be -500 to 10000")
-    expect answers_at("/links") == "1@1=0.86"
-
-    expect resurvey(1, ridge_json(hill: -500)).status() == 200
-    expect answer_in(report(1)) == (2, "0.17")
-    expect report(1).json_at("obstacle") == `{"distance_m":5000.00,"ground_m":10.00}`
-
-    for hill in ["-32768", "-9999", "-1640.44"] {
-      expect_bad_survey(mesa_json(hill: hill), "points[1].ground_ft", "must be -1640.43 to")
-    }
-
-    expect resurvey(1, mesa_json(hill: "-1640.43")).status() == 200
-    expect anonymous().get("/links/1").json_at("profile.points.1.ground_m") == "-500.00"
-    expect answers_at("/links") == "1@3=0.17"
-    expect report(1).json_at("obstacle") == `{"distance_m":4998.72,"ground_m":10.06}`
   })
 }
 
@@ -1167,38 +991,8 @@ test "a map's code for no data is refused as ground, in either unit" {
 // link is README.md's Ridge, with -9999 for its hill.
 const low_ridge_journal: [u8] = embed "old_data/low_ridge.journal"
 
-fn with_low_ridge(scenario: fn()) {
+pub fn with_low_ridge(scenario: fn()) {
   scenarios.run(main, files: [("data/state.1", low_ridge_journal)], scenario)
-}
-
-test "a stored link with lower ground keeps its answers, but its next survey has to meet the limit" {
-  with_low_ridge(() => {
-    expect is_stored(1, revision: 1, samples.ridge(hill: -9_999))
-    expect answer_in(report(1)) == (1, "0.17")
-    expect register_paths.all(path => answers_at(path) == "1@1=0.17")
-    expect plans_in(ask(1, "k=0.67")) == "(30.00, 30.00) (30.00, 30.00) (30.00, 30.00)"
-
-    expect set_antennas(1, "35", "45", by: if_at(`"1"`)).int_at("revision") == 2
-    expect answer_in(report(1)) == (2, "0.16")
-    kill()
-    start([])
-    expect answer_in(report(1)) == (2, "0.16")
-    expect is_stored(1, revision: 2, samples.with_heights(35, 45, [(5_000, 10), (20_000, -9_999)]))
-
-    own_profile = anonymous().get("/links/1").json_at("profile")
-    expect is_refused(resurvey(1, own_profile), field: "points[1].ground_m")
-    expect resurvey(1, ridge_json()).status() == 200
-    expect answer_in(report(1)) == (3, "0.86")
-  })
-}
-
-test "a stored link with lower ground can be renamed, flagged and removed" {
-  with_low_ridge(() => {
-    relabeled = anonymous().patch("/links/1", `{"name":"crest","flagged":true}`)
-    expect relabeled.body == `{"id":1,"name":"crest","revision":1,"flagged":true}`
-    expect is_stored(1, revision: 1, samples.ridge(hill: -9_999))
-    expect anonymous().delete("/links/1").status() == 204 and listed_ids("").is_empty()
-  })
 }
 
 // Profiles whose answers were worked out apart from this program, from the worst to the best. The

@@ -2,8 +2,9 @@
 import csv
 import json
 import server/scenarios { Reply, TestClient, anonymous }
+import ../feet { ProfileInFeet }
 import ../profile { Profile }
-import ../samples
+import ../samples { ridge, with_hill }
 import ./drafts { Draft }
 
 // What can be sent as a profile.
@@ -13,14 +14,15 @@ pub Profile is Sendable {
   fn body(self) -> Text { json.encode(self) }
 }
 
+pub ProfileInFeet is Sendable {
+  fn body(self) -> Text { json.encode(self) }
+}
+
 pub Draft is Sendable {
   fn body(self) -> Text { @json() }
 }
 
-pub Text is Sendable {
-  fn body(self) -> Text { self }
-}
-
+// This is for JSON that no Draft can write.
 pub Str is Sendable {
   fn body(self) -> Text { self }
 }
@@ -34,7 +36,15 @@ pub fn add_link(profile: any Sendable, name: Str = "link", by: TestClient = anon
 }
 
 // Adds README.md's Ridge.
-pub fn add_ridge() { expect add_link(samples.ridge(), "Ridge").status() == 201 }
+pub fn add_ridge() { expect add_link(ridge(), "Ridge").status() == 201 }
+
+// Adds link 1 and edits it, so that it's at revision 2 with a factor of 1.19.
+pub fn add_edited_link() {
+  _ = add_link(with_hill(50))
+  expect answer_in(report(1)) == (1, "0.86")
+  expect resurvey(1, with_hill(60), by: if_at(`"1"`)).int_at("revision") == 2
+  expect answer_in(report(1)) == (2, "1.19")
+}
 
 pub fn resurvey(id: Int, profile: any Sendable, by: TestClient = anonymous()) -> Reply {
   by.put("/links/{id}/profile", profile.body())
