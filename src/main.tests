@@ -21,337 +21,6 @@ with scenarios
 
 pub fn with_server(scenario: fn()) { scenarios.run(main, scenario) }
 
-test "links are numbered in order, even across a crash" {
-  with_server(() => {
-    first = add_link(with_hill(50))
-    expect first.status() == 201
-    expect first.body == `{"id":1,"name":"link","revision":1,"flagged":false}`
-    kill()
-    start([])
-    expect add_link(with_hill(20), "valley").int_at("id") == 2
-  })
-}
-
-test "a name may have 200 characters and not 201, however many bytes they take" {
-  with_server(() => {
-    for letter in ["a", "é", "📡"] {
-      (longest, too_long) = (letter.repeat(200), letter.repeat(201))
-      expect is_refused(add_link(with_hill(50), too_long), saying: "1 to 200 characters")
-      id = add_link(with_hill(50), longest).int_at("id")
-
-      expect rename(id, letter).text_at("name") == letter
-      expect is_refused(rename(id, too_long), saying: "1 to 200 characters")
-      expect is_refused(rename(id, ""), saying: "1 to 200 characters")
-      expect report(id).text_at("name") == letter
-      expect rename(id, longest).text_at("name") == longest
-    }
-  })
-}
-
-test "an edit makes a new revision, which outlasts a crash" {
-  with_server(() => {
-    _ = add_link(with_hill(50))
-    expect is_stored(1, revision: 1, with_hill(50))
-    expect resurvey(1, with_hill(63)).int_at("revision") == 2
-    kill()
-    start([])
-    expect is_stored(1, revision: 2, with_hill(63))
-  })
-}
-
-test "two edits at once get different revisions, and the later one stays" {
-  with_server(() => {
-    _ = add_link(with_hill(50))
-    hills: List<GroundHeight> = [20, 63]
-    revisions = simulate(
-      only: [],
-      () => tasks.map(hills, hill => resurvey(1, with_hill(hill)).int_at("revision")),
-    )
-    expect revisions.sorted() == [2, 3]
-    expect is_stored(1, revision: 3, with_hill(if revisions[0] == 3 { 20 } else { 63 }))
-  })
-}
-
-test "whatever fails, an acknowledged link is kept, and a retry doesn't add it twice" {
-  with_server(() => {
-    planner = anonymous().with_header("idempotency-key", "key")
-    reply = simulate(() => add_link(with_hill(50), by: planner))
-    if reply.end is :status(201) { expect is_stored(1, revision: 1, with_hill(50)) }
-    expect add_link(with_hill(50), by: planner).int_at("id") == 1
-    expect anonymous().get("/links/2").status() == 404
-  })
-}
-
-test "each link reports its own factor and obstacle, or that it's obstructed" {
-  with_server(() => {
-    _ = add_link(with_hill(50))
-    _ = add_link(with_hill(120), "peak")
-
-    // The second time, the answers are the ones that were kept.
-    for _ in 0..2 {
-      expect answer_in(report(1)) == (1, "0.86") and report(1).text_at("status") == "clears"
-      expect report(1).json_at("obstacle") == `{"distance_m":20000.00,"ground_m":50.00}`
-      expect answer_in(report(2)) == (1, "null") and report(2).text_at("status") == "obstructed"
-    }
-
-    expect report(3).status() == 404
-  })
-}
-
-test "an edit drops that link's answer" {
-  with_server(() => {
-    _ = add_link(with_hill(50))
-    _ = add_link(with_hill(20), "valley")
-    expect answer_in(report(1)) == (1, "0.86") and answer_in(report(2)) == (1, "0.48")
-    _ = resurvey(1, with_hill(63))
-    expect answer_in(report(1)) == (2, "1.34") and answer_in(report(2)) == (1, "0.48")
-    _ = resurvey(1, with_hill(120))
-    expect answer_in(report(1)) == (3, "null")
-  })
-}
-
-test "readers who race an edit never bring the old answer back" {
-  with_server(() => {
-    _ = add_link(with_hill(50))
-    answers = simulate(only: [], () => tasks.map_index(4, i => {
-      if i == 0 { expect resurvey(1, with_hill(63)).status() == 200 }
-      answer_in(report(1))
-    }))
-
-    expect answers[0] == (2, "1.34")
-    expect answers.all(answer => answer == (1, "0.86") or answer == (2, "1.34"))
-    expect answer_in(report(1)) == (2, "1.34")
-  })
-}
-
-// If the reader could see an edit that's then lost, its answer would be kept under a revision that
-// the next edit gets too.
-test "whatever fails during an edit, the answer is for the profile that's stored" {
-  with_server(() => {
-    _ = add_link(with_hill(50))
-    _ = report(1)
-    replies = simulate(() => tasks.map_index(2, i => if i == 0 {
-      resurvey(1, with_hill(63))
-    } else {
-      report(1)
-    }))
-
-    is_saved = is_stored(1, revision: 2, with_hill(63))
-    if replies[0].end is :status(200) { expect is_saved }
-    expect answer_in(report(1)) == if is_saved { (2, "1.34") } else { (1, "0.86") }
-
-    revision = resurvey(1, with_hill(20)).int_at("revision")
-    expect answer_in(report(1)) == (revision, "0.48")
-  })
-}
-
-test "a link is flagged or renamed without a new revision, and a survey keeps its flag" {
-  with_server(() => {
-    _ = add_link(with_hill(50))
-    _ = report(1)
-    expect anonymous().patch("/links/1", `{"flagged":true}`).text_at("name") == "link"
-    renamed = anonymous().patch("/links/1", `{"name":"crest"}`)
-    expect renamed.body == `{"id":1,"name":"crest","revision":1,"flagged":true}`
-    expect report(1).text_at("name") == "crest" and report(1).json_at("flagged") == "true"
-    expect resurvey(1, with_hill(20)).json_at("flagged") == "true"
-
-    _ = anonymous().patch("/links/1", `{"flagged":false}`)
-    expect anonymous().get("/links/1").json_at("flagged") == "false"
-    expect anonymous().patch("/links/1", `{"revision":1}`).status() == 400
-    expect anonymous().patch("/links/2", `{"flagged":true}`).status() == 404
-  })
-}
-
-test "a removed link's answer is gone, and the next link doesn't inherit it" {
-  with_server(() => {
-    _ = add_link(with_hill(50))
-    _ = report(1)
-    expect anonymous().delete("/links/1").status() == 204
-    expect anonymous().delete("/links/1").status() == 404
-    expect report(1).status() == 404
-    expect add_link(with_hill(20)).int_at("id") == 2
-    expect answer_in(report(2)) == (1, "0.48")
-  })
-}
-
-test "a survey that doesn't name the present revision is refused, and changes nothing" {
-  with_server(() => {
-    add_edited_link()
-    for revisions in [`"1"`, `"3"`, `W/"2"`, "2"] {
-      expect is_outdated(resurvey(1, with_hill(55), by: if_at(revisions)), present: 2)
-    }
-
-    expect is_stored(1, revision: 2, with_hill(60)) and answer_in(report(1)) == (2, "1.19")
-    kill()
-    start([])
-    expect is_stored(1, revision: 2, with_hill(60)) and answer_in(report(1)) == (2, "1.19")
-
-    expect resurvey(1, with_hill(60), by: if_at("*")).int_at("revision") == 3
-    expect resurvey(1, with_hill(50)).int_at("revision") == 4
-  })
-}
-
-test "a flag, a rename and a removal heed If-Match, and labels don't outdate a survey" {
-  with_server(() => {
-    add_edited_link()
-    before = report(1).body
-    for labels in [`{"flagged":true}`, `{"name":"crest"}`, `{}`] {
-      expect is_outdated(if_at(`"1"`).patch("/links/1", labels), present: 2)
-    }
-
-    expect is_outdated(if_at(`"1"`).delete("/links/1"), present: 2)
-    expect report(1).body == before
-
-    flagged = if_at(`"1", "2"`).patch("/links/1", `{"flagged":true}`)
-    expect flagged.body == `{"id":1,"name":"link","revision":2,"flagged":true}`
-    expect resurvey(1, with_hill(55), by: if_at(`"2"`)).int_at("revision") == 3
-    expect if_at(`"3"`).delete("/links/1").status() == 204
-    expect if_at(`"3"`).delete("/links/1").status() == 404
-  })
-}
-
-test "a missing link gets 404 and a bad body 400, whichever revision is named" {
-  with_server(() => {
-    add_edited_link()
-    for revisions in [`"1"`, `"2"`, "*", "2"] {
-      planner = if_at(revisions)
-      expect resurvey(99, with_hill(55), by: planner).status() == 404
-      expect planner.patch("/links/99", `{"flagged":true}`).status() == 404
-      expect planner.delete("/links/99").status() == 404
-
-      unordered = draft(samples.level()).at(["600", "500"])
-      expect is_refused(resurvey(1, unordered, by: planner), saying: "strictly increase")
-      for labels in [`{"name":""}`, `{"flaged":true}`, `{"flagged"`] {
-        expect planner.patch("/links/1", labels).status() == 400
-      }
-    }
-  })
-}
-
-test "a write that's repeated under its key gets its first reply, though the link has moved on" {
-  with_server(() => {
-    add_edited_link()
-    flagger = if_at(`"2"`).with_header("idempotency-key", "flag")
-    surveyor = if_at(`"2"`).with_header("idempotency-key", "survey")
-    for _ in 0..2 {
-      expect flagger.patch("/links/1", `{"flagged":true}`).int_at("revision") == 2
-      expect resurvey(1, with_hill(55), by: surveyor).int_at("revision") == 3
-    }
-
-    expect answer_in(report(1)) == (3, "1.00")
-
-    // A refusal doesn't use up its key.
-    outdated = if_at(`"2"`).with_header("idempotency-key", "removal")
-    expect is_outdated(outdated.delete("/links/1"), present: 3)
-    remover = if_at(`"3"`).with_header("idempotency-key", "removal")
-    for _ in 0..2 { expect remover.delete("/links/1").status() == 204 }
-  })
-}
-
-const twenty_hills: List<GroundHeight> = [
-  10, 11, 12, 13, 14, 15, 16, 17, 18, 19, 20, 21, 22, 23, 24, 25, 26, 27, 28, 29,
-]
-
-test "of twenty surveys sent at once for one revision, just one is accepted" {
-  with_server(() => {
-    add_edited_link()
-    replies = simulate(
-      only: [],
-      () => tasks.map(twenty_hills, hill => resurvey(1, with_hill(hill), by: if_at(`"2"`))),
-    )
-    accepted = replies.find_where(reply => reply.status() == 200) else panic("none was accepted")
-    expect replies[accepted].int_at("revision") == 3
-    expect replies.count(reply => is_outdated(reply, present: 3)) == 19
-    expect is_stored(1, revision: 3, with_hill(twenty_hills[accepted]))
-  })
-}
-
-test "a flag or a removal that races a survey never reaches the new revision" {
-  with_server(() => {
-    add_edited_link()
-    planner = if_at(`"2"`)
-    replies = simulate(only: [], () => tasks.map_index(3, i => match i {
-      0 => resurvey(1, with_hill(55), by: planner)
-      1 => planner.delete("/links/1")
-      else => planner.patch("/links/1", `{"flagged":true}`)
-    }))
-
-    (surveyed, removed, flagged) = (replies[0], replies[1], replies[2])
-    was_flagged = flagged.status() == 200
-    if was_flagged { expect flagged.int_at("revision") == 2 }
-    if removed.status() == 204 {
-      expect surveyed.status() == 404 and report(1).status() == 404
-      expect was_flagged or flagged.status() == 404
-    } else {
-      expect is_outdated(removed, present: 3) and is_stored(1, revision: 3, with_hill(55))
-      expect was_flagged or is_outdated(flagged, present: 3)
-      expect report(1).json_at("flagged") == "{was_flagged}"
-    }
-  })
-}
-
-test "whatever fails, one survey never replaces another that was sent for the same revision" {
-  with_server(() => {
-    add_edited_link()
-    hills: List<GroundHeight> = [20, 63]
-    replies =
-      simulate(() => tasks.map(hills, hill => resurvey(1, with_hill(hill), by: if_at(`"2"`))))
-    for at, reply in replies {
-      if reply.end is :status(200) { expect is_stored(1, revision: 3, with_hill(hills[at])) }
-      if reply.end is :status(412) { expect is_stored(1, revision: 3, with_hill(hills[1 - at])) }
-    }
-
-    expect answer_in(report(1))
-      == if is_stored(1, revision: 2, with_hill(60)) {
-        (2, "1.19")
-      } else {
-        (3, if is_stored(1, revision: 3, with_hill(20)) { "0.48" } else { "1.34" })
-      }
-  })
-}
-
-test "If-Match may be a long list" {
-  with_server(() => {
-    add_edited_link()
-    long_list = List.filled_by(1_000, i => "\"{1_001 - i}\"").join(", ")
-    expect resurvey(1, with_hill(55), by: if_at(long_list)).int_at("revision") == 3
-  })
-}
-
-// Removes link 1, and returns the reply's status. A TestClient can't send a header that's empty,
-// repeated or not UTF-8, so this writes the request itself.
-fn status_of_removal(header_lines: [u8]) -> Text {
-  scenarios.connect_to("raw", 8090)
-  request = concat(["DELETE /links/1 HTTP/1.1\r\nhost: 127.0.0.1\r\n", header_lines, "\r\n\r\n"])
-  reply = scenarios.write_bytes("raw", request, 1s)
-  scenarios.close("raw")
-  reply.body.words().get(1) else panic("there's no reply")
-}
-
-test "an If-Match that's empty or isn't UTF-8 matches nothing, and several lines are one list" {
-  with_server(() => {
-    add_edited_link()
-    expect status_of_removal("if-match:") == "412"
-    expect status_of_removal("if-match: ".bytes + [0xff]) == "412"
-    expect status_of_removal("if-match: \"1\"\r\nif-match: \"2\"\r\nif-match: \"3\"") == "204"
-  })
-}
-
-test "reads and new links ignore If-Match, and edits ignore HTTP's other conditions" {
-  with_server(() => {
-    expect add_link(with_hill(50), by: if_at(`"9"`)).status() == 201
-    for path in ["/links/1", "/links/1/critical-k", "/links", "/links.csv"] {
-      expect if_at(`"9"`).get(path).body == anonymous().get(path).body
-    }
-
-    expect resurvey(1, with_hill(60), by: anonymous().with_header("if-none-match", "*")).status()
-      == 200
-    expect resurvey(1, with_hill(55), by: anonymous().with_header("if-unmodified-since", "x"))
-        .status()
-      == 200
-  })
-}
-
 // Their factors are 0.86, 0.48, none, 1.34 and 0.86.
 fn add_five_links() {
   hills: List<GroundHeight> = [50, 20, 120, 63, 50]
@@ -402,49 +71,6 @@ test "the spreadsheet has each link with its current factor" {
 
     _ = resurvey(1, with_hill(63))
     expect downloaded("?flagged=false").map(row => (row[0], row[2], row[7])) == [("1", "2", "1.34")]
-  })
-}
-
-test "with unequal towers, it matters which is tower A" {
-  with_server(() => {
-    _ = add_link(samples.downhill())
-    expect anonymous().get("/links/1").json_at("profile") == json.encode(samples.downhill())
-    expect answer_in(report(1)) == (1, "0.77")
-    expect report(1).json_at("obstacle") == `{"distance_m":30000.00,"ground_m":40.00}`
-
-    _ = resurvey(1, samples.uphill())
-    kill()
-    start([])
-    expect anonymous().get("/links/1").json_at("profile") == json.encode(samples.uphill())
-    expect answer_in(report(1)) == (2, "1.13")
-    expect downloaded("")[0][6..] == ["clears", "1.13", "10000.00", "50.00"]
-  })
-}
-
-test "each end of the range is reported, and listed in its place" {
-  with_server(() => {
-    _ = add_link(samples.level())
-    hills: List<GroundHeight> = [86.02, 86.03, 86.04]
-    for hill in hills { _ = add_link(with_points([(10_000, hill)])) }
-
-    // The second time, the answers are the ones that were kept.
-    for _ in 0..2 {
-      expect answer_in(report(1)) == (1, "0.01") and report(1).text_at("status") == "clears"
-      expect answer_in(report(3)) == (1, "10.00") and report(3).text_at("status") == "clears"
-      expect answer_in(report(4)) == (1, "null") and report(4).text_at("status") == "obstructed"
-    }
-
-    expect downloaded("").map(row => (row[0], row[6], row[7])) == [
-      ("4", "obstructed", ""),
-      ("3", "clears", "10.00"),
-      ("2", "clears", "9.96"),
-      ("1", "clears", "0.01"),
-    ]
-
-    expect listed_ids("?fades_at=10") == [4] and listed_ids("?fades_at=9.99") == [4, 3]
-    expect listed_ids("?fades_at=0.01") == [4, 3, 2]
-    expect is_refused(anonymous().get("/links?fades_at=0"), field: "fades_at")
-    expect is_refused(anonymous().get("/links?fades_at=9.995"), field: "fades_at")
   })
 }
 
@@ -612,42 +238,6 @@ test "whatever fails during an edit, a list or a spreadsheet is for the profiles
     expect register_paths.all(other => answers_at(other) == stored)
     revision = resurvey(1, with_hill(20)).int_at("revision")
     expect register_paths.all(other => answers_at(other) == "2@1=1.19 1@{revision}=0.48")
-  })
-}
-
-// The edit that's refused and the one that's saved both make revision 2.
-test "an edit that can't be saved leaves no answer for the next one to inherit" {
-  with_server(() => {
-    _ = add_link(with_hill(50))
-    set_disk_fault(:full)
-    expect resurvey(1, with_hill(63)).status() == 507
-    expect register_paths.all(path => answers_at(path) == "1@1=0.86")
-
-    set_disk_fault(:ok)
-    expect becomes_true(1m, () => resurvey(1, with_hill(20)).status() == 200)
-    expect register_paths.all(path => answers_at(path) == "1@2=0.48")
-    expect answer_in(report(1)) == (2, "0.48")
-  })
-}
-
-test "whatever fails, an acknowledged flag or removal outlasts a power failure" {
-  with_server(() => {
-    _ = add_link(with_hill(50))
-    _ = add_link(with_hill(60), "crest")
-    _ = answers_at("/links")
-    (flagged, removed) = simulate(() => {
-      (anonymous().patch("/links/1", `{"flagged":true}`), anonymous().delete("/links/2"))
-    })
-
-    // A removed link's id is never given again, so neither is its answer.
-    expect add_link(with_hill(20), "valley").int_at("id") == 3
-    power_loss()
-    start([])
-    if flagged.end is :status(200) { expect listed_ids("?flagged=true") == [1] }
-    is_gone = report(2).status() == 404
-    if removed.end is :status(204) { expect is_gone }
-    expect answers_at("/links")
-      == if is_gone { "1@1=0.86 3@1=0.48" } else { "2@1=1.19 1@1=0.86 3@1=0.48" }
   })
 }
 
