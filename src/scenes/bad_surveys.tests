@@ -1,8 +1,10 @@
 // Surveys that are refused for a misplaced point or a bad field, and what the refusal says.
 import server/scenarios { anonymous }
 import ../main { with_server }
-import ../samples { level, mesa, ridge, with_hill }
-import ./api { add_link, add_ridge, expect_bad_survey, is_refused, is_stored, listed_ids, resurvey }
+import ../samples { level, mesa, ridge, with_hill, with_points }
+import ./api {
+  add_link, add_ridge, expect_bad_survey, if_at, is_refused, is_stored, listed_ids, resurvey,
+}
 import ./drafts { Draft, Unit, draft, spaced }
 
 with scenarios
@@ -98,6 +100,25 @@ test "a refusal names the first point that's misplaced, and the rule that it bre
   })
 }
 
+test "a refusal for a misplaced point says what the point must be, in the unit that was sent" {
+  beyond = "must be beyond the point before it, so that distances strictly increase"
+  short = "must be short of tower B, so that points are between the two towers"
+  rounded = ", once they're rounded to the centimeter"
+  with_server(() => {
+    add_ridge()
+    for (survey, message) in [
+      (draft(ridge()).at(["5000", "20000", "10000"]), "points[2].distance_m: {beyond}"),
+      (draft(ridge()).at(["5000", "40000"]), "points[1].distance_m: {short}"),
+      (draft(mesa()).at(["100", "1000", "1000.01"]), "points[2].distance_ft: {beyond}{rounded}"),
+    ] {
+      reply = resurvey(1, survey)
+      expect is_refused(reply) and reply.text_at("message") == message
+    }
+
+    expect is_stored(1, revision: 1, ridge())
+  })
+}
+
 test "any misplaced point is named once every point before it is in place" (
   drawn: Places,
   is_sorted: Bool,
@@ -133,6 +154,33 @@ test "a missing, unknown or out-of-range field is reported before a misplaced po
       expect_bad_survey(survey.add("points[2].x", "1"), "points[2].x", "isn't a known field")
       expect_bad_survey(survey.set(field, "0"), field, "must be 0.0")
     }
+  })
+}
+
+test "a bad name, bad ground or too many points is reported before a misplaced point" {
+  with_server(() => {
+    add_ridge()
+    for unit in Unit.all {
+      repeated = ridge_or_mesa(unit).at(["5000", "5000"])
+      expect is_refused(add_link(repeated, name: ""), field: "name")
+      name_last = `{"profile":` + repeated.json() + `,"name":""}`
+      expect is_refused(anonymous().post("/links", name_last), field: "name")
+    }
+
+    low = draft(with_points([(5_000, 10)])).at(["5000", "5000", "20000"])
+    expect is_refused(resurvey(1, low.set("points[2].ground_m", "-9999")), "points[2].ground_m")
+
+    crowded = resurvey(1, draft(ridge()).at(List.filled(10_001, "5")))
+    expect is_refused(crowded) and crowded.text_at("message") == "must have 1 to 10,000 points"
+  })
+}
+
+test "bad ground is reported before a missing link or another revision" {
+  with_server(() => {
+    add_ridge()
+    no_data = ridge(hill: -9_999)
+    expect is_refused(resurvey(99, no_data), field: "points[1].ground_m")
+    expect is_refused(resurvey(1, no_data, by: if_at(`"7"`)), field: "points[1].ground_m")
   })
 }
 

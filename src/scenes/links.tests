@@ -4,7 +4,9 @@ import server/scenarios { anonymous, kill, power_loss, start }
 import ../main { with_server }
 import ../profile { GroundHeight }
 import ../samples { with_hill }
-import ./api { add_link, answers_at, is_refused, is_stored, listed_ids, rename, report, resurvey }
+import ./api {
+  add_link, add_ridge, answers_at, is_refused, is_stored, listed_ids, rename, report, resurvey,
+}
 
 with scenarios
 
@@ -73,6 +75,19 @@ test "a link is flagged or renamed without a new revision, and a survey keeps it
     expect anonymous().get("/links/1").json_at("flagged") == "false"
     expect anonymous().patch("/links/1", `{"revision":1}`).status() == 400
     expect anonymous().patch("/links/2", `{"flagged":true}`).status() == 404
+  })
+}
+
+test "a patch that's refused or empty changes nothing, and one may be 65,536 bytes" {
+  with_server(() => {
+    add_ridge()
+    (planner, before) = (anonymous(), anonymous().get("/links/1").body)
+    expect is_refused(planner.patch("/links/1", `{"name":"Crest","flagged":"x"}`), field: "flagged")
+    expect is_refused(planner.patch("/links/1", `{"name":null}`), field: "name")
+    expect planner.patch("/links/1", `{}`).status() == 200
+    expect planner.patch("/links/1", `{}`.pad_end(65_536)).status() == 200
+    expect planner.patch("/links/1", `{}`.pad_end(65_537)).status() == 413
+    expect planner.get("/links/1").body == before and report(1).text_at("name") == "Ridge"
   })
 }
 

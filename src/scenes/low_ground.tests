@@ -1,11 +1,11 @@
-// Ground below -500 m, which a survey can't have but a link from an earlier release can.
+// Ground below sea level. A survey can't go below -500 m, but a link from an earlier release can.
 import server/scenarios { anonymous, kill, start }
 import ../main { with_low_ridge, with_server }
 import ../profile { Profile, Tower }
-import ../samples { mesa, ridge }
+import ../samples { mesa, ridge, with_points }
 import ./api {
-  add_ridge, answer_in, answers_at, ask, expect_bad_survey, if_at, is_refused, is_stored,
-  listed_ids, plans_in, register_paths, report, resurvey, set_antennas,
+  add_link, add_ridge, answer_in, answers_at, ask, downloaded, expect_bad_survey, if_at, is_refused,
+  is_stored, listed_ids, plans_in, register_paths, report, resurvey, set_antennas,
 }
 import ./drafts { draft }
 
@@ -38,6 +38,33 @@ test "a map's code for no data is refused as ground, in either unit" {
     expect anonymous().get("/links/1").json_at("profile.points.1.ground_m") == "-500.00"
     expect answers_at("/links") == "1@3=0.17"
     expect report(1).json_at("obstacle") == `{"distance_m":4998.72,"ground_m":10.06}`
+  })
+}
+
+test "a code for no data that's above the limit is taken as ground" {
+  with_server(() => {
+    add_ridge()
+    expect add_link(mesa(hill: -999), "Mesa").status() == 201
+    expect anonymous().get("/links/2").json_at("profile.points.1.ground_m") == "-304.50"
+    expect answer_in(report(2)) == (1, "0.17")
+    expect report(2).json_at("obstacle") == `{"distance_m":4998.72,"ground_m":10.06}`
+  })
+}
+
+test "a link that's below sea level is answered like any other, and its ground stays a number" {
+  sunken = Profile {
+    ..with_points([(5_000, -430), (20_000, -430)]),
+    tower_a: Tower { ground_m: -400, antenna_m: 30 },
+    tower_b: Tower { ground_m: -390, antenna_m: 30 },
+  }
+
+  with_server(() => {
+    add_ridge()
+    expect add_link(sunken).status() == 201 and answer_in(report(2)) == (1, "0.61")
+    expect report(2).json_at("obstacle") == `{"distance_m":20000.00,"ground_m":-430.00}`
+    expect ask(2, "k=0.67").json_at("margin_m") == "4.73"
+    expect plans_in(ask(2, "k=0.67")) == "(30.00, 30.00) (30.00, 30.00) (30.00, 30.00)"
+    expect downloaded("").map(row => (row[0], row[9])) == [("1", "50.00"), ("2", "-430.00")]
   })
 }
 

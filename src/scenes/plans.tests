@@ -27,6 +27,16 @@ test "a planner is told the margin at a factor, and three ways to clear the link
   })
 }
 
+test "plans are given at each end of the range" {
+  with_server(() => {
+    add_ridge()
+    lowest = ask(1, "k=0.01")
+    expect lowest.json_at("margin_m") == "-3102.64" and lowest.json_at("k_at_limits") == "0.01"
+    expect plans_in(lowest) == "(6235.28, 30.00) null (3132.64, 3132.64)"
+    expect ask(1, "k=10").json_at("margin_m") == "33.44"
+  })
+}
+
 test "plans keep to the limits that were sent, and asking changes no later answer" {
   with_server(() => {
     add_ridge()
@@ -120,6 +130,13 @@ test "each limit runs from its own tower's present antenna to 10,000" {
     _ = set_antennas(1, "10000", "0")
     expect is_refused(ask(1, "k=1&max_a_m=9999.99"), field: "max_a_m")
     expect ask(1, "k=1&max_b_m=0").status() == 200 and ask(1, "k=1").status() == 200
+  })
+}
+
+test "of two limits that are too low, tower A's is named" {
+  with_server(() => {
+    add_ridge()
+    expect is_refused(ask(1, "k=1&max_b_m=29.99&max_a_m=29.99"), field: "max_a_m")
   })
 }
 

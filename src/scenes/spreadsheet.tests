@@ -77,6 +77,13 @@ test "a time of day is marked, and a name that only has a number in it isn't" {
   })
 }
 
+test "the guess at what's a number, a date or a time misses some names" {
+  missed: List<Text> = ["£5", "10:00 a.m.", "Mon 12 Mar 2027", "MAI12"]
+  with_server(() => {
+    expect downloaded_names(missed + ["$5", "Sept 3"]) == missed + ["'$5", "'Sept 3"]
+  })
+}
+
 test "any name can be read back from the spreadsheet" (name: Name) {
   with_server(() => {
     expect csv.unescape_formula(downloaded_names([name])[0]) == name
