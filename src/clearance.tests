@@ -1,5 +1,5 @@
 import ./floats { textbook_margin }
-import ./profile { AntennaHeight, Distance, Frequency, GroundHeight }
+import ./profile { AntennaHeight, Distance, Frequency, StoredGround }
 import ./samples { with_hill, with_points }
 
 // Worked by hand. Halfway along, the zone's radius is 22.35 m, of which 60% is 13.41 m, and the
@@ -54,7 +54,7 @@ test "of two equal obstacles, the one nearer to tower A is named" {
   expect critical(Profile { ..with_hill(0), points }).obstacle.distance_m == 10_000
 }
 
-fn named_among(points: [(Distance, GroundHeight)]) -> (Factor?, Distance) {
+fn named_among(points: [(Distance, StoredGround)]) -> (Factor?, Distance) {
   found = critical(with_points(points))
   (found.factor, found.obstacle.distance_m)
 }

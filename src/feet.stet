@@ -1,7 +1,7 @@
 // A profile as it's sent in feet, and its conversion to the meters that the register keeps. These
 // types refuse just the lengths whose rounded meters would be refused, but under their own names.
 import json { Json }
-import ./meters { GroundInMeters }
+import ./meters { SentGroundInMeters }
 import ./placement
 import ./profile {
   AntennaHeight, Distance, Frequency, Meters, NewProfile, Point, Profile, Tower, max_points,
@@ -9,9 +9,9 @@ import ./profile {
 
 pub type Feet = Decimal(2)
 
-// These are the feet that round to a Distance, a GroundInMeters and an AntennaHeight.
+// These are the feet that round to a Distance, a SentGroundInMeters and an AntennaHeight.
 pub type DistanceInFeet = Feet where 0.02 <= it <= 3_280_839.91
-pub type GroundInFeet = Feet where -1_640.43 <= it <= 32_808.41
+pub type SentGroundInFeet = Feet where -1_640.43 <= it <= 32_808.41
 pub type AntennaInFeet = Feet where -0.01 <= it <= 32_808.41
 
 // Whether `rounded` is the nearest centimeter to these feet, and of two that are as near, the one
@@ -34,12 +34,12 @@ fn to_meters(length: Feet) -> Meters {
 pub proof fn limits_agree(length: Feet, rounded: Meters) {
   require rounds_to(length, rounded)
   claim (DistanceInFeet.of(length) is none) == (Distance.of(rounded) is none)
-  claim (GroundInFeet.of(length) is none) == (GroundInMeters.of(rounded) is none)
+  claim (SentGroundInFeet.of(length) is none) == (SentGroundInMeters.of(rounded) is none)
   claim (AntennaInFeet.of(length) is none) == (AntennaHeight.of(rounded) is none)
 }
 
-pub data TowerInFeet is Json { ground_ft: GroundInFeet, antenna_ft: AntennaInFeet }
-pub data PointInFeet is Json { distance_ft: DistanceInFeet, ground_ft: GroundInFeet }
+pub data TowerInFeet is Json { ground_ft: SentGroundInFeet, antenna_ft: AntennaInFeet }
+pub data PointInFeet is Json { distance_ft: DistanceInFeet, ground_ft: SentGroundInFeet }
 
 pub data ProfileInFeet is Json {
   length_ft: DistanceInFeet,

@@ -26,10 +26,10 @@ pub fn add_routes(edit router: http.Router<()>) {
 }
 
 // The reply to a write. It leaves out the profile, which may be large.
-data Saved is Json { id: Int, name: Text, revision: Int, flagged: Bool }
+data Receipt is Json { id: Int, name: Text, revision: Int, flagged: Bool }
 
-fn saved(id: Int, link: Link) -> Saved {
-  Saved { id, name: link.name, revision: link.revision, flagged: link.is_flagged }
+fn receipt(id: Int, link: Link) -> Receipt {
+  Receipt { id, name: link.name, revision: link.revision, flagged: link.is_flagged }
 }
 
 data NewLink { name: Name, profile: NewProfile }
@@ -81,7 +81,7 @@ fn add(
     state.last_id += 1
     link = Link { name: new.name, profile: Frozen.of(new.profile) }
     state.links.insert(state.last_id, link)
-    Created(saved(state.last_id, link)).respond()
+    Created(receipt(state.last_id, link)).respond()
   })
 }
 
@@ -190,7 +190,7 @@ fn revise(
   link.profile = Frozen.of(next_profile(link.profile))
   link.revision += 1
   state.links.put(id, link)
-  http.json_of(200, saved(id, link))
+  http.json_of(200, receipt(id, link))
 }
 
 data Labels is Json { name: Name, flagged: Bool }
@@ -213,7 +213,7 @@ fn relabel(_: Anyone<NoLimit>, request: Request, id: Int, patch: http.Patch<Labe
     link.name = labels.name
     link.is_flagged = labels.flagged
     state.links.put(id, link)
-    http.json_of(200, saved(id, link))
+    http.json_of(200, receipt(id, link))
   })
 }
 

@@ -6,10 +6,10 @@ import ./profile {
 }
 
 // No dry land is 500 m below sea level.
-pub type GroundInMeters = Meters where -500 <= it <= 10_000
+pub type SentGroundInMeters = Meters where -500 <= it <= 10_000
 
-pub data TowerInMeters is Json { ground_m: GroundInMeters, antenna_m: AntennaHeight }
-pub data PointInMeters is Json { distance_m: Distance, ground_m: GroundInMeters }
+pub data TowerInMeters is Json { ground_m: SentGroundInMeters, antenna_m: AntennaHeight }
+pub data PointInMeters is Json { distance_m: Distance, ground_m: SentGroundInMeters }
 
 pub data ProfileInMeters is Json {
   length_m: Distance,

@@ -1,23 +1,26 @@
-// A link's terrain profile. These types refuse a bad profile wherever one is read or made.
+// A link's terrain profile, as the register stores and shows it. Its rules are checked whenever one
+// is made or loaded. A survey is read as meters.stet's or feet.stet's type, and then converted.
 import json { Json }
 
 pub type Meters = Decimal(2)
 pub type Megahertz = Decimal(3)
 
-// These bounds are well beyond any real link. A new survey's ground has narrower ones, but links
-// that were stored under these still have to load.
+// These bounds are well beyond any real link.
 pub type Distance = Meters where 0.01 <= it <= 1_000_000
-pub type GroundHeight = Meters where -10_000 <= it <= 10_000
 pub type AntennaHeight = Meters where 0 <= it <= 10_000
 pub type Frequency = Megahertz where 1 <= it <= 1_000_000
+
+// The ground that's sent in a survey can't be this low, but links that earlier releases stored with
+// such ground still have to load.
+pub type StoredGround = Meters where -10_000 <= it <= 10_000
 
 pub const max_points = 10_000
 
 // The ground is measured from sea level, and the antenna from the ground.
-pub data Tower is Json { ground_m: GroundHeight, antenna_m: AntennaHeight }
+pub data Tower is Json { ground_m: StoredGround, antenna_m: AntennaHeight }
 
 // The distance is from tower A.
-pub data Point is Json { distance_m: Distance, ground_m: GroundHeight }
+pub data Point is Json { distance_m: Distance, ground_m: StoredGround }
 
 pub data Profile is Json {
   length_m: Distance,

@@ -1,11 +1,11 @@
 // Profiles that several files' tests share.
 import random
-import ./feet { Feet, GroundInFeet, PointInFeet, ProfileInFeet, TowerInFeet }
-import ./profile { AntennaHeight, Distance, GroundHeight, Megahertz, Meters, Point, Profile, Tower }
+import ./feet { Feet, SentGroundInFeet, PointInFeet, ProfileInFeet, TowerInFeet }
+import ./profile { AntennaHeight, Distance, StoredGround, Megahertz, Meters, Point, Profile, Tower }
 
 // A 40 km link at 6 GHz, with both antennas 100 m above sea level and a hill halfway along.
 // It has a point on each side of the hill, which tells it from Ridge.
-pub fn with_hill(height: GroundHeight) -> Profile {
+pub fn with_hill(height: StoredGround) -> Profile {
   tower = Tower { ground_m: 70, antenna_m: 30 }
   Profile {
     length_m: 40_000,
@@ -21,7 +21,7 @@ pub fn with_hill(height: GroundHeight) -> Profile {
 }
 
 // The link of `with_hill`, with these points in place of its own.
-pub fn with_points(points: [(Distance, GroundHeight)]) -> Profile {
+pub fn with_points(points: [(Distance, StoredGround)]) -> Profile {
   Profile {
     ..with_hill(0),
     points: points.map(((distance_m, ground_m)) => Point { distance_m, ground_m }),
@@ -29,10 +29,10 @@ pub fn with_points(points: [(Distance, GroundHeight)]) -> Profile {
 }
 
 // README.md's Ridge, with its hill at this height. No other sample goes by that name.
-pub fn ridge(hill: GroundHeight = 50) -> Profile { with_points([(5_000, 10), (20_000, hill)]) }
+pub fn ridge(hill: StoredGround = 50) -> Profile { with_points([(5_000, 10), (20_000, hill)]) }
 
 // README.md's Mesa, which is surveyed in feet, with its hill at this height.
-pub fn mesa(hill: GroundInFeet = 164) -> ProfileInFeet {
+pub fn mesa(hill: SentGroundInFeet = 164) -> ProfileInFeet {
   tower = TowerInFeet { ground_ft: 230, antenna_ft: 100 }
   ProfileInFeet {
     length_ft: 131_000,
@@ -70,7 +70,7 @@ pub fn in_feet(profile: Profile) -> ProfileInFeet {
 pub fn with_heights(
   a: AntennaHeight,
   b: AntennaHeight,
-  points: [(Distance, GroundHeight)],
+  points: [(Distance, StoredGround)],
 ) -> Profile {
   Profile {
     ..with_points(points),
@@ -124,7 +124,7 @@ pub fn each_extreme() -> Profile {
   low = Tower { ground_m: -10_000, antenna_m: 0 }
   high = Tower { ground_m: 10_000, antenna_m: 10_000 }
   distance_m: Distance = each(0.01, 500_000, 999_999.99)
-  ground_m: GroundHeight = each(-10_000, 10_000)
+  ground_m: StoredGround = each(-10_000, 10_000)
   Profile {
     length_m: 1_000_000,
     frequency_mhz: each(1, 1_000_000),

@@ -1,5 +1,5 @@
 // Each test breaks a rule in `State.rules` on purpose, so that it's noticed if one is weakened.
-import ./profile { GroundHeight, Tower }
+import ./profile { StoredGround, Tower }
 import ./samples
 
 fn is_allowed(before: State, make_edit: fn(edit State)) -> Bool {
@@ -27,7 +27,7 @@ test "the register has at most 10,000 links" {
 }
 
 // Returns whether the rules let a link at revision 2, whose hill is 50 m high, become this one.
-fn may_become(revision: Int, hill: GroundHeight) -> Bool {
+fn may_become(revision: Int, hill: StoredGround) -> Bool {
   var before = State {}
   add_link(edit before, 1)
   expect before.links.update(1, link => link.revision = 2)
@@ -59,7 +59,7 @@ fn may_store(was: Profile?, now: Profile) -> Bool {
 }
 
 test "new terrain has no ground below -500 m" {
-  ground_m: GroundHeight = each(-500, -500.01)
+  ground_m: StoredGround = each(-500, -500.01)
   tower = Tower { ground_m, antenna_m: 30 }
   low = each(
     samples.ridge(hill: ground_m),

@@ -3,7 +3,7 @@ import json
 import tasks
 import server/scenarios { anonymous, becomes_true, kill, set_disk_fault, start }
 import ../main { with_server }
-import ../profile { GroundHeight }
+import ../profile { StoredGround }
 import ../samples { level, with_hill, with_points }
 import ./api {
   add_link, answer_in, answers_at, downloaded, is_refused, is_stored, listed_ids, register_paths,
@@ -47,7 +47,7 @@ test "with unequal towers, it matters which is tower A" {
 test "each end of the range is reported, and listed in its place" {
   with_server(() => {
     _ = add_link(level())
-    hills: List<GroundHeight> = [86.02, 86.03, 86.04]
+    hills: List<StoredGround> = [86.02, 86.03, 86.04]
     for hill in hills { _ = add_link(with_points([(10_000, hill)])) }
 
     // The second time, the answers are the ones that were kept.

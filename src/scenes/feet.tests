@@ -4,7 +4,7 @@ import server/scenarios { anonymous, kill, start }
 import ../clearance { Factor }
 import ../feet { PointInFeet, ProfileInFeet, TowerInFeet }
 import ../main { with_server }
-import ../profile { GroundHeight }
+import ../profile { StoredGround }
 import ../samples { mesa, ridge, with_hill }
 import ./api {
   add_edited_link, add_link, answer_in, ask, downloaded, heights, if_at, is_outdated, is_refused,
@@ -151,7 +151,7 @@ test "whatever fails, a survey in feet that's sent again under its key is saved 
 test "of surveys in both units that are sent at once for one revision, just one is accepted" {
   with_server(() => {
     add_edited_link()
-    hills: List<GroundHeight> = [10, 11, 12, 13]
+    hills: List<StoredGround> = [10, 11, 12, 13]
     replies = simulate(only: [], () => tasks.map_index(4, i => {
       resurvey(1, Unit.all[i % 2].draft_of(with_hill(hills[i])), by: if_at(`"2"`))
     }))

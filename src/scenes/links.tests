@@ -2,7 +2,7 @@
 import tasks
 import server/scenarios { anonymous, kill, power_loss, start }
 import ../main { with_server }
-import ../profile { GroundHeight }
+import ../profile { StoredGround }
 import ../samples { with_hill }
 import ./api {
   add_link, add_ridge, answers_at, is_refused, is_stored, listed_ids, rename, report, resurvey,
@@ -51,7 +51,7 @@ test "an edit makes a new revision, which outlasts a crash" {
 test "two edits at once get different revisions, and the later one stays" {
   with_server(() => {
     _ = add_link(with_hill(50))
-    hills: List<GroundHeight> = [20, 63]
+    hills: List<StoredGround> = [20, 63]
     revisions = simulate(
       only: [],
       () => tasks.map(hills, hill => resurvey(1, with_hill(hill)).int_at("revision")),

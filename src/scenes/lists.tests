@@ -3,7 +3,7 @@ import json
 import tasks
 import server/scenarios { anonymous }
 import ../main { with_server }
-import ../profile { GroundHeight }
+import ../profile { StoredGround }
 import ../samples { with_hill }
 import ./api {
   add_link, answers_at, answers_in, is_refused, is_stored, listed_ids, register_paths, report,
@@ -146,7 +146,7 @@ test "whatever fails during an edit, a list or a spreadsheet is for the profiles
 
 // Their factors are 0.86, 0.48, none, 1.34 and 0.86.
 fn add_five_links() {
-  hills: List<GroundHeight> = [50, 20, 120, 63, 50]
+  hills: List<StoredGround> = [50, 20, 120, 63, 50]
   for hill in hills {
     expect add_link(with_hill(hill), "hill of {hill}").status() == 201
   }

@@ -2,7 +2,7 @@
 import tasks
 import server/scenarios { anonymous, kill, start }
 import ../main { with_server }
-import ../profile { GroundHeight }
+import ../profile { StoredGround }
 import ../samples { level, with_hill }
 import ./api {
   add_edited_link, add_link, answer_in, if_at, is_outdated, is_refused, is_stored, report, resurvey,
@@ -126,7 +126,7 @@ test "a flag or a removal that races a survey never reaches the new revision" {
 test "whatever fails, one survey never replaces another that was sent for the same revision" {
   with_server(() => {
     add_edited_link()
-    hills: List<GroundHeight> = [20, 63]
+    hills: List<StoredGround> = [20, 63]
     replies =
       simulate(() => tasks.map(hills, hill => resurvey(1, with_hill(hill), by: if_at(`"2"`))))
     for at, reply in replies {
@@ -174,7 +174,7 @@ test "reads and new links ignore If-Match, and edits ignore HTTP's other conditi
   })
 }
 
-const twenty_hills: List<GroundHeight> = [
+const twenty_hills: List<StoredGround> = [
   10, 11, 12, 13, 14, 15, 16, 17, 18, 19, 20, 21, 22, 23, 24, 25, 26, 27, 28, 29,
 ]
 
