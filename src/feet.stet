@@ -65,19 +65,19 @@ pub spec fn ProfileInFeet.is_kept_as(self, kept: Profile) -> Bool {
     }
 }
 
-fn TowerInFeet.in_meters(self) -> Tower {
+fn TowerInFeet.to_tower(self) -> Tower {
   Tower { ground_m: to_meters(@ground_ft), antenna_m: to_meters(@antenna_ft) }
 }
 
-fn PointInFeet.in_meters(self) -> Point {
+fn PointInFeet.to_point(self) -> Point {
   Point { distance_m: to_meters(@distance_ft), ground_m: to_meters(@ground_ft) }
 }
 
-fn ProfileInFeet.kept_points(self) -> List<Point> { @points.map(point => point.in_meters()) }
+fn ProfileInFeet.kept_points(self) -> List<Point> { @points.map(point => point.to_point()) }
 
 // Distances that differ in feet may round to the same centimeter, so it's the meters that have to
 // be in place.
-pub fn ProfileInFeet.in_meters(self) -> NewProfile {
+pub fn ProfileInFeet.to_profile(self) -> NewProfile {
   claim never panics
   claim succeeds == placement.are_in_place(@kept_points(), to_meters(@length_ft))
   claim if succeeds { @is_kept_as(result) }
@@ -88,8 +88,8 @@ pub fn ProfileInFeet.in_meters(self) -> NewProfile {
   Profile {
     length_m,
     frequency_mhz: @frequency_mhz,
-    tower_a: @tower_a.in_meters(),
-    tower_b: @tower_b.in_meters(),
+    tower_a: @tower_a.to_tower(),
+    tower_b: @tower_b.to_tower(),
     points,
   }
 }

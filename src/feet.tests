@@ -20,7 +20,7 @@ test "the largest numbers are converted without overflow" {
 
 test "each of a profile's lengths is converted by itself, and its frequency stays" {
   uneven = ProfileInFeet { ..mesa(), tower_b: TowerInFeet { ground_ft: 0.01, antenna_ft: 100.01 } }
-  expect uneven.in_meters() == Profile {
+  expect uneven.to_profile() == Profile {
     length_m: 39_928.80,
     frequency_mhz: 6_000,
     tower_a: Tower { ground_m: 70.10, antenna_m: 30.48 },

@@ -7,10 +7,10 @@ import server/verbs { Verbs }
 import ./feet { ProfileInFeet }
 import ./if_match { Condition }
 import ./meters { ProfileInMeters }
-import ./profile { Antennas, NewProfile, Profile }
+import ./profile { Antennas, Profile }
 import ./rows
 import ./state { database, Link, Name, State }
-import ./units
+import ./surveys { NewLinkInFeet, NewLinkInMeters }
 
 pub fn add_routes(edit router: http.Router<()>) {
   router.read("GET /links/:id", show)
@@ -32,42 +32,16 @@ fn receipt(id: Int, link: Link) -> Receipt {
   Receipt { id, name: link.name, revision: link.revision, flagged: link.is_flagged }
 }
 
-data NewLink { name: Name, profile: NewProfile }
-data NewLinkInMeters is Json { name: Name, profile: ProfileInMeters }
-data NewLinkInFeet is Json { name: Name, profile: ProfileInFeet }
-
-fn read_new_link(
-  body: Body,
-  in_meters: Later<NewLinkInMeters>,
-  in_feet: Later<NewLinkInFeet>,
-) -> NewLink {
-  claim if succeeds {
-    (any Later<NewLinkInMeters>.read(_) returned sent {
-      result.name == sent.name and sent.profile.is_kept_as(result.profile)
-    })
-      or any Later<NewLinkInFeet>.read(_) returned sent {
-        result.name == sent.name and sent.profile.is_kept_as(result.profile)
-      }
-  }
-
-  units.read_either(
-    body,
-    ["profile"],
-    in_meters,
-    in_feet,
-    sent => NewLink { name: sent.name, profile: sent.profile.to_profile() },
-    sent => NewLink { name: sent.name, profile: sent.profile.in_meters() },
-  )
-}
-
+// A handler that takes a survey has the same body three times: as bytes, and ready to be read in
+// each unit. Meters come last, because the tests' request search makes up its bodies for the last.
 fn add(
   _: Anyone<NoLimit>,
   request: Request,
   body: Body,
-  in_feet: Later<NewLinkInFeet>,
-  in_meters: Later<NewLinkInMeters>,
+  as_feet: Later<NewLinkInFeet>,
+  as_meters: Later<NewLinkInMeters>,
 ) -> Response {
-  new = read_new_link(body, in_meters, in_feet)
+  new = surveys.read_new_link(body, as_feet, as_meters)
   database.write(request, rules.no_caller(), (state, _) => {
     // The profile that was sent is saved under a new id, and no other link changes.
     claim state.links.differs_only_at(old state.links, state.last_id)
@@ -98,35 +72,15 @@ fn show(_: Anyone, request: Request, id: Int) -> Details {
   }
 }
 
-fn read_survey(
-  body: Body,
-  in_meters: Later<ProfileInMeters>,
-  in_feet: Later<ProfileInFeet>,
-) -> NewProfile {
-  claim if succeeds {
-    (any Later<ProfileInMeters>.read(_) returned sent { sent.is_kept_as(result) })
-      or any Later<ProfileInFeet>.read(_) returned sent { sent.is_kept_as(result) }
-  }
-
-  units.read_either(
-    body,
-    [],
-    in_meters,
-    in_feet,
-    sent => sent.to_profile(),
-    sent => sent.in_meters(),
-  )
-}
-
 fn replace_profile(
   _: Anyone<NoLimit>,
   request: Request,
   id: Int,
   body: Body,
-  in_feet: Later<ProfileInFeet>,
-  in_meters: Later<ProfileInMeters>,
+  as_feet: Later<ProfileInFeet>,
+  as_meters: Later<ProfileInMeters>,
 ) -> Response {
-  surveyed = read_survey(body, in_meters, in_feet)
+  surveyed = surveys.read_profile(body, as_feet, as_meters)
   condition = if_match.condition_of(request)
   database.write(request, rules.no_caller(), (state, _) => {
     // If the link is at a revision that's allowed, it gets the profile that was sent and the next

@@ -1,41 +1,22 @@
-// Reads a body whose profile may be in meters or in feet.
-import error { Sentence }
+// Finds which unit a body's profile is in, and reads the body in that unit.
 import json
 import server/http { Body, Input, Later }
-import ./placement { Misplaced }
+
+// A body that's been read, in the unit that it was sent in.
+pub type Sent<F, M> = feet(F) | meters(M)
 
 // A profile is read in feet if it has more lengths in feet than in meters, and otherwise in meters.
 // One that fits either unit has no lengths in the other, so they're only counted for a refusal.
 // `path` has the names that lead from the top of the body to the profile.
-pub fn read_either<M: Input, F: Input, R: Owned>(
+pub fn read_either<F: Input, M: Input>(
   body: Body,
   path: [Str],
-  meters: Later<M>,
-  feet: Later<F>,
-  from_meters: fn(M) -> R fails Misplaced,
-  from_feet: fn(F) -> R fails Misplaced,
-) -> R {
-  in_meters = meters.read() catch as_meters {
-    in_feet = feet.read() catch as_feet {
-      fail if is_in_feet(body, path) { as_feet } else { as_meters }
-    }
-
-    return from_feet(in_feet) catch misplaced {
-      fail refusal(misplaced, path, "distance_ft", ", once they're rounded to the centimeter")
-    }
-  }
-
-  from_meters(in_meters) catch misplaced { fail refusal(misplaced, path, "distance_m") }
-}
-
-fn refusal(misplaced: Misplaced, path: [Str], name: Str, caveat: Literal = "") -> error.Error {
-  reason: Sentence = match misplaced.broken {
-    :increasing => "must be beyond the point before it, so that distances strictly increase{caveat}"
-    :between_towers => "must be short of tower B, so that points are between the two towers{caveat}"
-  }
-
-  profile = path.map(step => "{step}.").join("")
-  error.with_field(error.bad_request(reason), "{profile}points[{misplaced.at}].{name}")
+  as_feet: Later<F>,
+  as_meters: Later<M>,
+) -> Sent<F, M> {
+  refusal_in_meters = { return :meters(as_meters.read()) } catch refusal { refusal }
+  refusal_in_feet = { return :feet(as_feet.read()) } catch refusal { refusal }
+  fail if is_in_feet(body, path) { refusal_in_feet } else { refusal_in_meters }
 }
 
 // A body that repeats a name or is nested deeply still has lengths to count.

@@ -141,7 +141,7 @@ test "whatever fails, a survey in feet that's sent again under its key is saved 
     expect resurvey(1, mesa(hill: 200), by: planner).int_at("revision") == 2
 
     // These would be stored alike, but they're different bodies.
-    stored = mesa(hill: 200).in_meters()
+    stored = mesa(hill: 200).to_profile()
     expect resurvey(1, mesa(hill: 200.01), by: planner).status() == 409
     expect resurvey(1, stored, by: planner).status() == 409
     expect listed_ids("") == [1] and is_stored(1, revision: 2, stored)
