@@ -14,7 +14,7 @@ import big { Integer }
 import json { Json }
 import ./fraction { Fraction, ratio }
 import ./profile { Meters, Point, Profile, Tower }
-import ./textbook { is_clear_before, is_first_to_fail, keeps_clearance, keeps_margin, link_clears }
+import ./textbook { is_first_to_fail, keeps_clearance, keeps_margin, link_clears }
 
 pub type K = Decimal(2)
 

@@ -41,10 +41,10 @@ pub proof fn negative_just_when_fading(profile: Profile, k: Factor) {
   found = tightest(profile, k)
   clearance.fades_just_when_blocked(profile, clearance.critical(profile), k)
   if found.margin < 0 {
-    clearance.keeps_less_margin(profile, profile, found.point, k.units, 0, found.margin.units + 1)
+    clearance.keeps_less_margin(profile, found.point, k.units, 0, found.margin.units + 1)
   } else {
     prove every point in profile.points { keeps_margin(profile, point, k.units, 0) } by {
-      clearance.keeps_less_margin(profile, profile, point, k.units, found.margin.units, 0)
+      clearance.keeps_less_margin(profile, point, k.units, found.margin.units, 0)
     }
   }
 }

@@ -9,11 +9,11 @@ spec fn would_clear(profile: Profile, k: Factor, antennas: Antennas) -> Bool {
   link_clears(profile.with_antennas(antennas), k.units)
 }
 
-// Whether the link fails at `k` with all antennas that are no higher than these, in centimeters.
-spec fn fails_up_to(profile: Profile, k: Factor, top_a: Int, top_b: Int) -> Bool {
+// Whether the link fails at `k` with all antennas that are no higher than these.
+spec fn fails_up_to(profile: Profile, k: Factor, top_a_cm: Int, top_b_cm: Int) -> Bool {
   opaque
   every tried: Antennas {
-    if tried.antenna_a_m.units <= top_a and tried.antenna_b_m.units <= top_b {
+    if tried.antenna_a_m.units <= top_a_cm and tried.antenna_b_m.units <= top_b_cm {
       not would_clear(profile, k, tried)
     }
   }
@@ -21,17 +21,24 @@ spec fn fails_up_to(profile: Profile, k: Factor, top_a: Int, top_b: Int) -> Bool
 
 // The plan raises both antennas alike, each as far as its limit. It clears the link, and no smaller
 // rise does. There's no plan only if no heights within the limits would do.
-spec fn is_lowest(plan: Antennas?, profile: Profile, k: Factor, max_a: Int, max_b: Int) -> Bool {
-  found = plan else return fails_up_to(profile, k, max_a, max_b)
+spec fn is_lowest(
+  plan: Antennas?,
+  profile: Profile,
+  k: Factor,
+  max_a_cm: Int,
+  max_b_cm: Int,
+) -> Bool {
+  found = plan else return fails_up_to(profile, k, max_a_cm, max_b_cm)
   (a, b) = (profile.tower_a.antenna_m.units, profile.tower_b.antenna_m.units)
   (new_a, new_b) = (found.antenna_a_m.units, found.antenna_b_m.units)
   rise = max(new_a - a, new_b - b)
-  a <= new_a <= max_a
-    and b <= new_b <= max_b
-    and (new_a == a + rise or new_a == max_a)
-    and (new_b == b + rise or new_b == max_b)
+  a <= new_a <= max_a_cm
+    and b <= new_b <= max_b_cm
+    and (new_a == a + rise or new_a == max_a_cm)
+    and (new_b == b + rise or new_b == max_b_cm)
     and would_clear(profile, k, found)
-    and (rise == 0 or fails_up_to(profile, k, min(a + rise - 1, max_a), min(b + rise - 1, max_b)))
+    and (rise == 0
+      or fails_up_to(profile, k, min(a + rise - 1, max_a_cm), min(b + rise - 1, max_b_cm)))
 }
 
 // Raises both antennas by the same, fewest centimeters that clear the link, except that each stops
@@ -73,10 +80,16 @@ fn raised(antennas: Antennas, centimeters: Int, limits: Antennas) -> Antennas {
 pub data Plans { raise_a: Antennas?, raise_b: Antennas?, raise_both: Antennas? }
 
 // A plan for one antenna is one in which the other can't rise at all.
-pub spec fn Plans.are_right_for(self, profile: Profile, k: Factor, max_a: Int, max_b: Int) -> Bool {
-  is_lowest(@raise_a, profile, k, max_a, profile.tower_b.antenna_m.units)
-    and is_lowest(@raise_b, profile, k, profile.tower_a.antenna_m.units, max_b)
-    and is_lowest(@raise_both, profile, k, max_a, max_b)
+pub spec fn Plans.are_right_for(
+  self,
+  profile: Profile,
+  k: Factor,
+  max_a_cm: Int,
+  max_b_cm: Int,
+) -> Bool {
+  is_lowest(@raise_a, profile, k, max_a_cm, profile.tower_b.antenna_m.units)
+    and is_lowest(@raise_b, profile, k, profile.tower_a.antenna_m.units, max_b_cm)
+    and is_lowest(@raise_both, profile, k, max_a_cm, max_b_cm)
 }
 
 pub fn of(profile: Profile, k: Factor, limits: Antennas) -> Plans {
@@ -99,13 +112,13 @@ pub fn of(profile: Profile, k: Factor, limits: Antennas) -> Plans {
 // If a rise clears the link and a centimeter less doesn't, no smaller one does.
 proof fn first_rise_is_lowest(profile: Profile, k: Factor, limits: Antennas, rise: Int) {
   spec (a, b) = (profile.tower_a.antenna_m.units, profile.tower_b.antenna_m.units)
-  spec (max_a, max_b) = (limits.antenna_a_m.units, limits.antenna_b_m.units)
+  spec (max_a_cm, max_b_cm) = (limits.antenna_a_m.units, limits.antenna_b_m.units)
 
-  require a <= max_a, b <= max_b, 0 < rise <= max(max_a - a, max_b - b)
+  require a <= max_a_cm, b <= max_b_cm, 0 < rise <= max(max_a_cm - a, max_b_cm - b)
   require would_clear(profile, k, raised(profile.antennas(), rise, limits))
   require not would_clear(profile, k, raised(profile.antennas(), rise - 1, limits))
 
-  claim is_lowest(raised(profile.antennas(), rise, limits), profile, k, max_a, max_b)
+  claim is_lowest(raised(profile.antennas(), rise, limits), profile, k, max_a_cm, max_b_cm)
 
   less = raised(profile.antennas(), rise - 1, limits)
   lower_antennas_fail(profile, k, less)
@@ -122,7 +135,7 @@ proof fn lower_antennas_fail(profile: Profile, k: Factor, top: Antennas) {
     if tried.are_within(top) and would_clear(profile, k, tried) { would_clear(profile, k, top) }
   } by {
     prove every point in profile.points { keeps_clearance(high, point, k.units) } by {
-      clearance.keeps_less_margin(profile.with_antennas(tried), high, point, k.units, 0, 0)
+      clearance.higher_antennas_never_hurt(profile.with_antennas(tried), high, point, k.units, 0)
     }
   }
 }

@@ -1,5 +1,6 @@
-// What "60% of the first Fresnel zone is clear" means, in meters and exact fractions. The claims in
-// clearance.stet are made against this, so it must share no code or constant with that module.
+// What "60% of the first Fresnel zone is clear" means, in meters and exact fractions. Every claim
+// about a factor, a margin, a plan or a report is made against this, so it must share no code or
+// constant with the modules that work those out.
 import ./fraction { Fraction, ratio, whole }
 import ./profile { Point, Profile, Tower }
 
@@ -38,27 +39,6 @@ pub spec fn keeps_margin(profile: Profile, point: Point, hundredths: Int, spare:
     and room.times(room).is_at_least(share.times(share).times(radius_squared(profile, point)))
 }
 
-pub spec fn keeps_clearance(profile: Profile, point: Point, hundredths: Int) -> Bool {
-  keeps_margin(profile, point, hundredths, 0)
-}
-
-pub spec fn link_clears(profile: Profile, hundredths: Int) -> Bool {
-  every point in profile.points { keeps_clearance(profile, point, hundredths) }
-}
-
-// Of the points that fail at this factor, `obstacle` is the nearest to tower A.
-pub spec fn is_first_to_fail(profile: Profile, obstacle: Point, hundredths: Int) -> Bool {
-  profile.points.has(obstacle)
-    and not keeps_clearance(profile, obstacle, hundredths)
-    and is_clear_before(profile, obstacle, hundredths)
-}
-
-pub spec fn is_clear_before(profile: Profile, obstacle: Point, hundredths: Int) -> Bool {
-  every point in profile.points {
-    if point.distance_m < obstacle.distance_m { keeps_clearance(profile, point, hundredths) }
-  }
-}
-
 pub spec fn link_keeps_margin(profile: Profile, hundredths: Int, spare: Int) -> Bool {
   every point in profile.points { keeps_margin(profile, point, hundredths, spare) }
 }
@@ -70,4 +50,17 @@ pub spec fn is_first_short(profile: Profile, short: Point, hundredths: Int, spar
     and every point in profile.points {
       if point.distance_m < short.distance_m { keeps_margin(profile, point, hundredths, spare) }
     }
+}
+
+// To be clear is to keep a margin of nothing.
+pub spec fn keeps_clearance(profile: Profile, point: Point, hundredths: Int) -> Bool {
+  keeps_margin(profile, point, hundredths, 0)
+}
+
+pub spec fn link_clears(profile: Profile, hundredths: Int) -> Bool {
+  link_keeps_margin(profile, hundredths, 0)
+}
+
+pub spec fn is_first_to_fail(profile: Profile, obstacle: Point, hundredths: Int) -> Bool {
+  is_first_short(profile, obstacle, hundredths, 0)
 }

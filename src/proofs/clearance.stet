@@ -132,35 +132,67 @@ proof fn fits_with_more_slack(less: Int, more: Int, bulge: Int, weight: Int, zon
   claim if fits(less, bulge, weight, zone, k) { fits(more, bulge, weight, zone, k) }
 }
 
-// A point that has a margin still has it under higher antennas, and has every smaller one.
+// A point that has a margin has every smaller one.
 pub proof fn keeps_less_margin(
-  low: Profile,
-  high: Profile,
+  profile: Profile,
   point: Point,
   hundredths: Int,
   more: Int,
   less: Int,
 ) {
-  require point.distance_m < low.length_m, hundredths >= 0, less <= more, high.has_terrain_of(low)
-  require low.tower_a.antenna_m <= high.tower_a.antenna_m
-  require low.tower_b.antenna_m <= high.tower_b.antenna_m
-  claim if keeps_margin(low, point, hundredths, more) {
-    keeps_margin(high, point, hundredths, less)
+  require point.distance_m < profile.length_m, hundredths >= 0, less <= more
+  claim if keeps_margin(profile, point, hundredths, more) {
+    keeps_margin(profile, point, hundredths, less)
   }
 
-  without_fractions(low, point, hundredths, more)
-  without_fractions(high, point, hundredths, less)
-  (length, d1, span) = (low.length_m.units, point.distance_m.units, span_of(low, point))
+  mul_monotonic(less, more, profile.length_m.units)
+  more_slack_keeps_margin(profile, more, profile, less, point, hundredths)
+}
 
-  // Each of the three changes adds slack under the beam.
-  mul_monotonic(top_cm(low.tower_a), top_cm(high.tower_a), length - d1)  // a higher A
-  mul_monotonic(top_cm(low.tower_b), top_cm(high.tower_b), d1)           // a higher B
-  mul_monotonic(less, more, length)                                      // less to spare
+// A point that has a margin still has it under higher antennas.
+pub proof fn higher_antennas_never_hurt(
+  low: Profile,
+  high: Profile,
+  point: Point,
+  hundredths: Int,
+  spare: Int,
+) {
+  require point.distance_m < low.length_m, hundredths >= 0, high.has_terrain_of(low)
+  require low.tower_a.antenna_m <= high.tower_a.antenna_m
+  require low.tower_b.antenna_m <= high.tower_b.antenna_m
+  claim if keeps_margin(low, point, hundredths, spare) {
+    keeps_margin(high, point, hundredths, spare)
+  }
+
+  (length, d1) = (low.length_m.units, point.distance_m.units)
+  mul_monotonic(top_cm(low.tower_a), top_cm(high.tower_a), length - d1)
+  mul_monotonic(top_cm(low.tower_b), top_cm(high.tower_b), d1)
+  more_slack_keeps_margin(low, spare, high, spare, point, hundredths)
+}
+
+// Over the same terrain, only the slack under the beam decides whether a point keeps its margin.
+proof fn more_slack_keeps_margin(
+  tight: Profile,
+  tight_spare: Int,
+  loose: Profile,
+  loose_spare: Int,
+  point: Point,
+  hundredths: Int,
+) {
+  require point.distance_m < tight.length_m, hundredths >= 0, loose.has_terrain_of(tight)
+  require slack_of(tight, point, tight_spare) <= slack_of(loose, point, loose_spare)
+  claim if keeps_margin(tight, point, hundredths, tight_spare) {
+    keeps_margin(loose, point, hundredths, loose_spare)
+  }
+
+  without_fractions(tight, point, hundredths, tight_spare)
+  without_fractions(loose, point, hundredths, loose_spare)
+  span = span_of(tight, point)
   fits_with_more_slack(
-    slack_of(low, point, more),
-    slack_of(high, point, less),
+    slack_of(tight, point, tight_spare),
+    slack_of(loose, point, loose_spare),
     50 * span,
-    25_000 * low.frequency_mhz.units,
+    25_000 * tight.frequency_mhz.units,
     9 * light_cm_per_second * span,
     hundredths * earth_radius_cm,
   )
@@ -203,7 +235,9 @@ proof fn ample_slack_fits(slack: Int, span: Int, weight: Int, length: Int, scale
 proof fn clear_so_far(profile: Profile, at: Int, hundredths: Int) {
   require 0 <= at < profile.points.size
   require every i in 0..at { keeps_clearance(profile, profile.points[i], hundredths) }
-  claim is_clear_before(profile, profile.points[at], hundredths)
+  claim if not keeps_clearance(profile, profile.points[at], hundredths) {
+    is_first_to_fail(profile, profile.points[at], hundredths)
+  }
 }
 
 // The first `done` points are clear at `k`, and `obstacle` rules out anything lower.
