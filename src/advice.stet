@@ -5,6 +5,7 @@ import server/cached
 import server/http { Anyone, Request }
 import server/verbs { Verbs }
 import ./clearance { Factor, Margin }
+import ./critical_k
 import ./margins { Tightest }
 import ./plans { Plans }
 import ./profile { AntennaHeight, Antennas, Point }
@@ -102,6 +103,6 @@ fn advise(row: Row, asked: Question) -> Advice {
     raise_a: found.raise_a,
     raise_b: found.raise_b,
     raise_both: found.raise_both,
-    k_at_limits: clearance.critical(surveyed.with_antennas(limits)).factor,
+    k_at_limits: critical_k.of(surveyed.with_antennas(limits)).factor,
   }
 }

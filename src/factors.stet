@@ -1,7 +1,7 @@
 // Keeps each link's critical factor once it has been worked out.
 import server/cached
 import server/http { Request }
-import ./clearance { Critical }
+import ./critical_k { Critical }
 import ./rows { Row }
 
 // An answer never goes out of date, so this only frees the entries that edits leave behind.
@@ -30,6 +30,6 @@ pub fn critical_of(request: Request, row: Row) -> Critical {
     // What's kept is the answer for this revision's profile.
     claim if succeeds { result.is_right_for(row.link.profile) }
 
-    request.compute(() => clearance.critical(row.link.profile))
+    request.compute(() => critical_k.of(row.link.profile))
   })
 }

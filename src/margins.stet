@@ -1,8 +1,22 @@
 // How much room a link leaves at a factor, beyond 60% of the first Fresnel zone.
 import ./bisect
-import ./clearance { Factor, Margin, first_short_of, highest_margin, lowest_margin }
+import ./clearance { Factor, Margin, has_margin, highest_margin, lowest_margin }
+import ./critical_k
 import ./profile { Meters, Point, Profile }
 import ./textbook { is_first_short, keeps_margin, link_keeps_margin }
+
+// Of the points that don't have this margin, returns the nearest to tower A.
+pub fn first_short_of(profile: Profile, k: Factor, margin: Margin) -> Point? {
+  claim never panics except ["deep recursion"]
+  claim (result is none) == link_keeps_margin(profile, k.units, margin.units)
+  claim if result is some(short) { is_first_short(profile, short, k.units, margin.units) }
+
+  for point in profile.points {
+    if not has_margin(profile, point, k, margin) { return point }
+  }
+
+  none
+}
 
 // The least of the points' margins, rounded down, and the nearest point to tower A that has it.
 pub data Tightest { margin: Margin, point: Point }
@@ -36,10 +50,10 @@ pub fn tightest(profile: Profile, k: Factor) -> Tightest {
 
 // A margin is negative just when the register says that the link fades at that factor.
 pub proof fn negative_just_when_fading(profile: Profile, k: Factor) {
-  claim (tightest(profile, k).margin < 0) == clearance.critical(profile).fades_at(k)
+  claim (tightest(profile, k).margin < 0) == critical_k.of(profile).fades_at(k)
 
   found = tightest(profile, k)
-  clearance.fades_just_when_blocked(profile, clearance.critical(profile), k)
+  critical_k.fades_just_when_blocked(profile, critical_k.of(profile), k)
   if found.margin < 0 {
     clearance.keeps_less_margin(profile, found.point, k.units, 0, found.margin.units + 1)
   } else {

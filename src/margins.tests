@@ -29,7 +29,7 @@ test "exactly 60% is a margin of 0, and any less is -0.01" {
 
 test "the tightest point needn't be the obstacle" {
   blocked = with_points([(2_000, 94), (20_000, 400)])
-  expect clearance.critical(blocked).obstacle.distance_m == 2_000
+  expect critical_k.of(blocked).obstacle.distance_m == 2_000
   expect margin_at(blocked, 1.33) == (-337.02, 20_000)
 }
 

@@ -1,6 +1,8 @@
 // How high a link's antennas have to be for it to clear at a factor.
 import ./bisect
 import ./clearance { Factor }
+import ./critical_k
+import ./margins
 import ./profile { Antennas, Meters, Profile }
 import ./textbook { keeps_clearance, link_clears }
 
@@ -65,7 +67,7 @@ fn lowest_within(profile: Profile, k: Factor, limits: Antennas) -> Antennas? {
 fn clears_with(profile: Profile, k: Factor, antennas: Antennas) -> Bool {
   claim result == would_clear(profile, k, antennas)
 
-  clearance.first_short_of(profile.with_antennas(antennas), k, margin: 0) is none
+  margins.first_short_of(profile.with_antennas(antennas), k, margin: 0) is none
 }
 
 fn raised(antennas: Antennas, centimeters: Int, limits: Antennas) -> Antennas {
@@ -146,9 +148,9 @@ pub proof fn no_fading_once_set(profile: Profile, k: Factor, limits: Antennas, p
 
   spec found = of(profile, k, limits)
   claim if found.raise_a == plan or found.raise_b == plan or found.raise_both == plan {
-    not clearance.critical(profile.with_antennas(plan)).fades_at(k)
+    not critical_k.of(profile.with_antennas(plan)).fades_at(k)
   }
 
   edited = profile.with_antennas(plan)
-  clearance.fades_just_when_blocked(edited, clearance.critical(edited), k)
+  critical_k.fades_just_when_blocked(edited, critical_k.of(edited), k)
 }

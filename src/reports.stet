@@ -7,7 +7,8 @@ import url
 import server/http { Anyone, Request, Response }
 import server/sheets
 import server/verbs { Verbs }
-import ./clearance { Critical, Factor }
+import ./clearance { Factor }
+import ./critical_k { Critical }
 import ./factors
 import ./name_cells
 import ./profile { Point }
@@ -176,7 +177,7 @@ fn matching(request: Request, stored: [Row], filter: Filter) -> List<Entry> {
     entry = Entry(request, row)
     if filter.fades_at is some(k) {
       proof if cache_is_right() {
-        clearance.fades_just_when_blocked(row.link.profile, entry.critical, k)
+        critical_k.fades_just_when_blocked(row.link.profile, entry.critical, k)
       }
 
       if not entry.critical.fades_at(k) { continue }

@@ -108,7 +108,7 @@ proof fn still_fits(slack: Int, bulge: Int, weight: Int, zone: Int, low: Int, hi
 }
 
 // A point that's clear at one factor is clear at every higher one.
-proof fn stays_clear(profile: Profile, point: Point, low: Int, high: Int) {
+pub proof fn stays_clear(profile: Profile, point: Point, low: Int, high: Int) {
   require point.distance_m < profile.length_m, 0 <= low <= high
   claim if keeps_clearance(profile, point, low) { keeps_clearance(profile, point, high) }
 
@@ -125,6 +125,14 @@ proof fn stays_clear(profile: Profile, point: Point, low: Int, high: Int) {
       high * earth_radius_cm,
     )
   }
+}
+
+// A point that's clear is below the straight line between the antennas.
+pub proof fn clear_only_below_beam(profile: Profile, point: Point, k: Factor) {
+  require point.distance_m < profile.length_m
+  claim if keeps_clearance(profile, point, k.units) { slack_of(profile, point, 0) > 0 }
+
+  without_fractions(profile, point, k.units, 0)
 }
 
 proof fn fits_with_more_slack(less: Int, more: Int, bulge: Int, weight: Int, zone: Int, k: Int) {
@@ -228,21 +236,4 @@ proof fn ample_slack_fits(slack: Int, span: Int, weight: Int, length: Int, scale
   prove gap >= left
   product_grows(left * left, 25_000_000, gap * gap, weight)
   mul_monotonic(span, 100_000_000 * (length * length), scale * scale)
-}
-
-// Distances increase, so the points that are nearer than the one at `at` come before it in the
-// list.
-proof fn clear_so_far(profile: Profile, at: Int, hundredths: Int) {
-  require 0 <= at < profile.points.size
-  require every i in 0..at { keeps_clearance(profile, profile.points[i], hundredths) }
-  claim if not keeps_clearance(profile, profile.points[at], hundredths) {
-    is_first_to_fail(profile, profile.points[at], hundredths)
-  }
-}
-
-// The first `done` points are clear at `k`, and `obstacle` rules out anything lower.
-spec fn is_best_for(profile: Profile, done: Int, k: Trial, obstacle: Point) -> Bool {
-  0 <= done <= profile.points.size
-    and every i in 0..done { keeps_clearance(profile, profile.points[i], k.units) }
-    and is_first_to_fail(profile, obstacle, k.units - 1)
 }

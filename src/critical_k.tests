@@ -1,21 +1,21 @@
 import ./floats { textbook_margin }
-import ./profile { AntennaHeight, Distance, Frequency, StoredGround }
+import ./profile { AntennaHeight, Distance, Frequency, StoredGround, Tower }
 import ./samples { with_hill, with_points }
 
 // Worked by hand. Halfway along, the zone's radius is 22.35 m, of which 60% is 13.41 m, and the
 // bulge is 31.39 m / k. So a hill of 50 m leaves 36.59 m for the bulge, and k is 0.858.
 test "a hill halfway along sets the factor" {
-  found = critical(with_hill(50))
+  found = of(with_hill(50))
   expect found.factor == 0.86 and found.obstacle.distance_m == 20_000
-  expect critical(with_hill(63)).factor == 1.34
+  expect of(with_hill(63)).factor == 1.34
 }
 
 test "the top of the range is reported, and a link that needs more is obstructed" {
-  expect critical(with_points([(10_000, 86.03)])).factor == 10
-  expect critical(with_points([(10_000, 86.04)])).factor is none
-  expect critical(with_hill(83.44)).factor == 9.98
-  expect critical(with_hill(83.45)).factor is none
-  expect critical(with_hill(120)) == Critical { factor: none, obstacle: with_hill(120).points[1] }
+  expect of(with_points([(10_000, 86.03)])).factor == 10
+  expect of(with_points([(10_000, 86.04)])).factor is none
+  expect of(with_hill(83.44)).factor == 9.98
+  expect of(with_hill(83.45)).factor is none
+  expect of(with_hill(120)) == Critical { factor: none, obstacle: with_hill(120).points[1] }
 }
 
 fn over_sea(
@@ -35,14 +35,14 @@ fn over_sea(
 
 test "a short, high link gets the bottom of the range, and fails at 0" {
   short = over_sea(1_000, 6_000, (50, 50), 500)
-  expect critical(short).factor == 0.01
+  expect of(short).factor == 0.01
   expect not is_clear(short, short.points[0], 0)
 }
 
 // Here the zone's radius is exactly 1.61 m, and at 1.50 the gap is exactly 0.966 m.
 test "exactly 60% counts as clear" {
-  expect critical(over_sea(30_222, 812_549.030, (2.38, 17.71), 19_113)).factor == 1.50
-  expect critical(over_sea(30_222, 812_549.029, (2.38, 17.71), 19_113)).factor == 1.51
+  expect of(over_sea(30_222, 812_549.030, (2.38, 17.71), 19_113)).factor == 1.50
+  expect of(over_sea(30_222, 812_549.029, (2.38, 17.71), 19_113)).factor == 1.51
 }
 
 test "of two equal obstacles, the one nearer to tower A is named" {
@@ -51,11 +51,11 @@ test "of two equal obstacles, the one nearer to tower A is named" {
     Point { distance_m: 30_000, ground_m: 60 },
   ]
 
-  expect critical(Profile { ..with_hill(0), points }).obstacle.distance_m == 10_000
+  expect of(Profile { ..with_hill(0), points }).obstacle.distance_m == 10_000
 }
 
 fn named_among(points: [(Distance, StoredGround)]) -> (Factor?, Distance) {
-  found = critical(with_points(points))
+  found = of(with_points(points))
   (found.factor, found.obstacle.distance_m)
 }
 
@@ -72,7 +72,7 @@ test "the obstacle is the nearest point that fails, even if a later one fails by
 
 fn expect_as_in_textbook(profile: Profile) {
   rounding = 1e-9  // in meters
-  found = critical(profile)
+  found = of(profile)
   expect profile.points.has(found.obstacle)
   if found.factor is some(factor) {
     k = F64(factor)
