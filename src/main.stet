@@ -12,7 +12,9 @@ import server/saved_state
 import ./advice
 import ./factors
 import ./links
+import ./lists
 import ./reports
+import ./spreadsheet
 import ./state { database }
 
 // Nothing else can put an answer in the cache.
@@ -21,6 +23,8 @@ claim never uses cached.any_answer except [factors.critical_of]
 fn add_routes(edit router: http.Router<()>) {
   links.add_routes(edit router)
   reports.add_routes(edit router)
+  lists.add_routes(edit router)
+  spreadsheet.add_routes(edit router)
   advice.add_routes(edit router)
   router.health("/healthz", () => true)
 }

@@ -1,0 +1,90 @@
+// The route that downloads the list as a spreadsheet.
+import csv
+import server/http { Anyone, Request, Response }
+import server/sheets
+import server/verbs { Verbs }
+import ./factors
+import ./filters { Filter, has_only_known_filters, refuse_unknown_filters }
+import ./lists
+import ./name_cells
+import ./reports { Entry }
+import ./rows
+
+pub fn add_routes(edit router: http.Router<()>) {
+  router.with(lists.whole_register, group => group.read("GET /links.csv", download))
+}
+
+fn download(_: Anyone, request: Request, filter: Filter) -> Response {
+  // After the headings, each row is for the next link of the list that these filters give.
+  claim before csv.Writer.write_row_with_nulls(_, cells, _, _) {
+    if csv.Writer.write_row_with_nulls.calls.size == 0 {
+      cells == headings
+    } else {
+      any lists.worst_first(_, asked) returned entries {
+        asked == filter
+          and entries.get(csv.Writer.write_row_with_nulls.calls.size - 1) is some(entry)
+          and cells_of(entry) == cells
+      }
+    }
+  }
+
+  claim if succeeds {
+    any lists.worst_first(_, _) returned entries {
+      csv.Writer.write_row_with_nulls.calls.size == entries.size + 1
+    }
+  }
+
+  claim if succeeds { has_only_known_filters(request) }
+  claim if fails {
+    refuse_unknown_filters failed _ or rows.all failed _ or factors.critical_of failed _
+  }
+
+  // There are no nulls, but only this method lets each row choose its name's format.
+  var sheet = csv.Writer.for_people(',')
+  sheet.write_row_with_nulls(headings, [])
+  for at, entry in lists.worst_first(request, filter) {
+    invariant csv.Writer.write_row_with_nulls.calls.size == at + 1
+
+    sheet.write_row_with_nulls(cells_of(entry), [], formats_of(entry))
+  }
+
+  sheets.download("links.csv", sheet)
+}
+
+// The columns in order. Each one's name is its heading.
+type Column =
+  | id
+  | name
+  | revision
+  | flagged
+  | length_m
+  | frequency_mhz
+  | status
+  | critical_k
+  | obstacle_distance_m
+  | obstacle_ground_m
+
+const headings: List<Text> = Column.all.map(column => Text(column.name))
+
+fn cells_of(entry: Entry) -> List<Text> {
+  (link, found) = (entry.row.link, entry.critical)
+  Column.all.map(column => match column {
+    :id => "{entry.row.id}"
+    :name => link.name
+    :revision => "{link.revision}"
+    :flagged => "{link.is_flagged}"
+    :length_m => "{link.profile.length_m}"
+    :frequency_mhz => "{link.profile.frequency_mhz}"
+    :status => entry.status().name
+    :critical_k => if found.factor is some(k) { "{k}" } else { "" }
+    :obstacle_distance_m => "{found.obstacle.distance_m}"
+    :obstacle_ground_m => "{found.obstacle.ground_m}"
+  })
+}
+
+// Only the name has to stay as it was typed. The other cells are meant to be read as values.
+fn formats_of(entry: Entry) -> List<csv.ColumnFormat> {
+  Column.all.map(column => {
+    if column is :name { name_cells.format_for(entry.row.link.name) } else { :general }
+  })
+}
