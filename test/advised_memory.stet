@@ -1,13 +1,13 @@
 // Fills, edits, lists and downloads ordinary registers, each in the memory that README.md advises.
-import ./memory_advice { Register }
+import ./helpers/load { Load }
 
 fn main() {
-  registers = [
-    Register { point_count: 50 },
-    Register { point_count: 160, name: "é".repeat(200) },
-    Register { point_count: 100 },
-    Register { point_count: 640, has_keys: true },
+  loads = [
+    Load { point_count: 50 },
+    Load { point_count: 160, name: "é".repeat(200) },
+    Load { point_count: 100 },
+    Load { point_count: 640, has_keys: true },
   ]
 
-  for register in registers { register.check(caller_count: 2, round_count: 15) }
+  for load in loads { load.check(caller_count: 2, round_count: 15) }
 }

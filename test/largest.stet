@@ -1,49 +1,18 @@
 // Sends the largest profiles through the built server, on real sockets and files.
-import exec
 import json { Json }
-import settings
 import tasks
 import web
-import ./built { start }
+import ./helpers/built
+import ./helpers/calls { Report, downloaded_count, listed, status_of, write }
+import ./helpers/profiles { Point, Profile, new_link, over_sea }
 
 const max_points = 10_000
 const max_body = 2_000_000
 const link_count = 200
 
-data Tower { ground_m: F64, antenna_m: F64 }
-data Point { distance_m: F64, ground_m: F64 }
-
-data Profile is Json {
-  length_m: F64,
-  frequency_mhz: F64,
-  tower_a: Tower,
-  tower_b: Tower,
-  points: List<Point>,
-}
-
-data NewLink is Json { name: Text, profile: Profile }
 data Details is Json { profile: Profile }
-data Saved is Json { id: Int }
-data Report is Json { revision: Int, critical_k: F64 }
-data Register is Json { links: List<Report> }
 data Antennas is Json { antenna_a_m: F64, antenna_b_m: F64 }
 data Advice is Json { margin_m: F64, raise_a: Antennas, raise_b: Antennas, raise_both: Antennas }
-
-// A 40 km link over the sea, with a point every 2 m and a hill halfway along.
-fn profile_of(point_count: Int, hill: F64) -> Profile {
-  points = List.filled_by(point_count, i => {
-    distance = F64(10_000 + 2 * i)
-    Point { distance_m: distance, ground_m: if distance == 20_000 { hill } else { 0 } }
-  })
-
-  tower = Tower { ground_m: 70, antenna_m: 30 }
-  Profile { length_m: 40_000, frequency_mhz: 6_000, tower_a: tower, tower_b: tower, points }
-}
-
-fn status_of(api: web.Client, method: Str, path: Url, body: Str) -> Int {
-  request = web.Request { method, body: :bytes("application/json", body.bytes) }
-  api.send(path, request).status() else panic("a request got no reply")
-}
 
 fn status_of_edit(api: web.Client, profile: Profile) -> Int {
   status_of(api, "PUT", "/links/1/profile", json.pretty(json.encode(profile)))
@@ -60,26 +29,20 @@ fn check_body_limit(api: web.Client, method: Str, path: Url, body: Str, accepted
 fn check_racing_surveys(api: web.Client) {
   revisions = List.filled_by(3_000, i => "\"{i + 100}\", ").join("") + `"1"`
   statuses = tasks.map_index(20, max_tasks: 20, i => {
-    body = json.encode(profile_of(max_points, hill: F64(i)))
-    request = web.Request {
-      method: "PUT",
-      headers: [("if-match", revisions)],
-      body: :bytes("application/json", body.bytes),
-    }
-
-    api.send("/links/2/profile", request).status() else panic("a request got no reply")
+    body = json.encode(over_sea(max_points, hill: F64(i)))
+    status_of(api, "PUT", "/links/2/profile", body, [("if-match", revisions)])
   })
 
   accepted = statuses.find(200) else panic("no survey was accepted")
   if statuses.count(status => status == 412) != 19 { panic("an outdated survey didn't get 412") }
-  if api.get_json<Details>("/links/2").profile != profile_of(max_points, hill: F64(accepted)) {
+  if api.get_json<Details>("/links/2").profile != over_sea(max_points, hill: F64(accepted)) {
     panic("the accepted survey wasn't the one stored")
   }
 }
 
 // Only the last point is in the way, so each height that's tried has to look at every point.
 fn check_plans(api: web.Client) {
-  var profile = profile_of(max_points, hill: 0)
+  var profile = over_sea(max_points)
   profile.points[max_points - 1].ground_m = 900
   if status_of(api, "PUT", "/links/3/profile", json.encode(profile)) != 200 {
     panic("the edit was refused")
@@ -114,7 +77,7 @@ fn mesa_in_feet(point_count: Int) -> Text {
 
 fn check_feet(api: web.Client) {
   mesa = json.pretty(mesa_in_feet(max_points))
-  check_body_limit(api, "POST", "/links", `{"name":"Mesa","profile":` + mesa + "}", accepted: 201)
+  check_body_limit(api, "POST", "/links", new_link("Mesa", mesa), accepted: 201)
   check_body_limit(api, "PUT", "/links/4/profile", mesa, accepted: 200)
   if status_of(api, "PUT", "/links/4/profile", mesa_in_feet(max_points + 1)) != 400 {
     panic("no limit on points in feet")
@@ -129,53 +92,49 @@ fn check_feet(api: web.Client) {
     panic("the feet weren't stored as their nearest centimeters")
   }
 
-  if api.get_json<Report>("/links/4/critical-k") != (Report { revision: 2, critical_k: 0.85 }) {
+  report = api.get_json<Report>("/links/4/critical-k")
+  if report.revision != 2 or report.critical_k != 0.85 {
     panic("the factor of a survey in feet is wrong")
   }
 }
 
 fn time_list(api: web.Client, worst: Report) -> Duration {
   started = Clock.monotonic()
-  links = api.get_json<Register>("/links").links
+  links = listed(api)
   if links.size != link_count or links[0] != worst { panic("the list is wrong") }
   Clock.monotonic() - started
 }
 
 fn main() {
-  url = settings.url("URL") else panic("URL isn't set")
-  api = web.Client { site: web.site(url) }
-  var server = start()
+  api = calls.client()
+  var server = built.start()
 
-  new_link = json.encode(NewLink { name: "ridge", profile: profile_of(max_points, hill: 50) })
-  for _ in 0..link_count { _ = api.post_json<Saved>("/links", new_link) }
-  if api.get_json<Details>("/links/1").profile != profile_of(max_points, hill: 50) {
+  largest = new_link("link", json.encode(over_sea(max_points, hill: 50)))
+  for _ in 0..link_count { _ = write(api, "POST", "/links", largest) }
+  if api.get_json<Details>("/links/1").profile != over_sea(max_points, hill: 50) {
     panic("the profile didn't read back")
   }
 
   if api.get_json<Report>("/links/1/critical-k").critical_k != 0.86 { panic("the factor is wrong") }
-  if status_of_edit(api, profile_of(max_points + 1, hill: 63)) != 400 {
-    panic("no limit on points")
-  }
+  if status_of_edit(api, over_sea(max_points + 1, hill: 63)) != 400 { panic("no limit on points") }
 
-  if status_of_edit(api, profile_of(max_points, hill: 63)) != 200 { panic("the edit was refused") }
-  edited = Report { revision: 2, critical_k: 1.34 }
+  if status_of_edit(api, over_sea(max_points, hill: 63)) != 200 { panic("the edit was refused") }
+  edited = Report { id: 1, name: "link", revision: 2, critical_k: 1.34 }
   if api.get_json<Report>("/links/1/critical-k") != edited { panic("the old answer was kept") }
 
   // After a restart, the first list has to work out every factor, and the later ones don't.
-  _ = exec.stop(server, :kill, 0s)
-  server = start()
+  built.kill(server)
+  server = built.start()
   first = time_list(api, edited)
   later = min(time_list(api, edited), min(time_list(api, edited), time_list(api, edited)))
   if later * 3 > first { panic("the answers weren't kept") }
-
-  rows = api.get("/links.csv").body.count(byte => byte == '\n')
-  if rows != link_count + 1 { panic("the spreadsheet is incomplete") }
+  if downloaded_count(api) != link_count { panic("the spreadsheet is incomplete") }
 
   check_racing_surveys(api)
   check_plans(api)
   check_feet(api)
-  check_body_limit(api, "POST", "/links", new_link, accepted: 201)
-  surveyed = json.encode(profile_of(max_points, hill: 63))
+  check_body_limit(api, "POST", "/links", largest, accepted: 201)
+  surveyed = json.encode(over_sea(max_points, hill: 63))
   check_body_limit(api, "PUT", "/links/1/profile", surveyed, accepted: 200)
-  if exec.stop(server, :term, 10s) is not :exited(0) { panic("the server didn't stop cleanly") }
+  built.stop(server)
 }

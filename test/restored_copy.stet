@@ -1,35 +1,19 @@
 // Takes and restores a copy of the data as README.md says, and expects what it warns of.
-import exec
 import io
-import json { Json }
-import settings
 import web
-import ./built
+import ./helpers/built
+import ./helpers/calls { Receipt, listed, write }
+import ./helpers/profiles { new_link, one_km }
 
-const profile = """
-  \{"length_m": 1000, "frequency_mhz": 6000,
-  "tower_a": \{"ground_m": 0, "antenna_m": 30}, "tower_b": \{"ground_m": 0, "antenna_m": 30},
-  "points": [\{"distance_m": 500, "ground_m": 0}]}
-  """
-
-data Saved is Json { id: Int, name: Text, revision: Int }
-data Register is Json { links: List<Saved> }
-
-fn add_link(api: web.Client, name: Str) -> Saved {
-  body = json.object().put("name", name).raw("profile", profile).finish()
-  request = web.Request {
-    method: "POST",
-    headers: [("idempotency-key", name)],
-    body: :bytes("application/json", body.bytes),
-  }
-
-  json.decode<Saved>(api.request("/links", request).body)
+// The link's name is its key too.
+fn add_link(api: web.Client, name: Str) -> Receipt {
+  write(api, "POST", "/links", new_link(name, one_km), key: name)
 }
 
 fn while_running<E>(work: fn() fails E) {
-  server = built.start([exec.EnvVar { name: "DATA", value: "data" }])
+  server = built.start()
   work()
-  if exec.stop(server, :term, 10s) is not :exited(0) { panic("the server didn't stop cleanly") }
+  built.stop(server)
 }
 
 fn copy_folder(from: Path, to: Path) {
@@ -38,8 +22,7 @@ fn copy_folder(from: Path, to: Path) {
 }
 
 fn main() {
-  url = settings.url("URL") else panic("URL isn't set")
-  api = web.Client { site: web.site(url) }
+  api = calls.client()
   while_running(() => { _ = add_link(api, "first") })
   copy_folder("data", "data-copy")
   while_running(() => if add_link(api, "lost").id != 2 { panic("the second link isn't link 2") })
@@ -47,11 +30,11 @@ fn main() {
   io.rename("data", "data-replaced")
   copy_folder("data-copy", "data")
   while_running(() => {
-    if api.get_json<Register>("/links").links != [Saved { id: 1, name: "first", revision: 1 }] {
+    if listed(api).map(link => (link.id, link.name[..], link.revision)) != [(1, "first", 1)] {
       panic("the register isn't as it was copied")
     }
 
-    if add_link(api, "other") != (Saved { id: 2, name: "other", revision: 1 }) {
+    if add_link(api, "other") != (Receipt { id: 2, name: "other", revision: 1 }) {
       panic("README.md says that ids are given out again")
     }
 
