@@ -42,49 +42,38 @@ fn download(_: Anyone, request: Request, filter: Filter) -> Response {
   // There are no nulls, but only this method lets each row choose its name's format.
   var sheet = csv.Writer.for_people(',')
   sheet.write_row_with_nulls(headings, [])
+
+  // Only the name has to stay as it was typed. The other cells are meant to be read as values.
+  var formats = List.filled(headings.size, csv.ColumnFormat.general)
   for at, entry in lists.worst_first(request, filter) {
     invariant csv.Writer.write_row_with_nulls.calls.size == at + 1
 
-    sheet.write_row_with_nulls(cells_of(entry), [], formats_of(entry))
+    formats[name_column] = name_cells.format_for(entry.row.link.name)
+    sheet.write_row_with_nulls(cells_of(entry), [], formats)
   }
 
   sheets.download("links.csv", sheet)
 }
 
-// The columns in order. Each one's name is its heading.
-type Column =
-  | id
-  | name
-  | revision
-  | flagged
-  | length_m
-  | frequency_mhz
-  | status
-  | critical_k
-  | obstacle_distance_m
-  | obstacle_ground_m
+const headings: List<Text> = [
+  "id", "name", "revision", "flagged", "length_m", "frequency_mhz", "status", "critical_k",
+  "obstacle_distance_m", "obstacle_ground_m",
+]
 
-const headings: List<Text> = Column.all.map(column => Text(column.name))
+const name_column = headings.find("name") else panic("no column has the name")
 
+// There's a cell for each of the headings, in the same order.
 fn cells_of(entry: Entry) -> List<Text> {
-  (link, found) = (entry.row.link, entry.critical)
-  Column.all.map(column => match column {
-    :id => "{entry.row.id}"
-    :name => link.name
-    :revision => "{link.revision}"
-    :flagged => "{link.is_flagged}"
-    :length_m => "{link.profile.length_m}"
-    :frequency_mhz => "{link.profile.frequency_mhz}"
-    :status => entry.status().name
-    :critical_k => if found.factor is some(k) { "{k}" } else { "" }
-    :obstacle_distance_m => "{found.obstacle.distance_m}"
-    :obstacle_ground_m => "{found.obstacle.ground_m}"
-  })
-}
-
-// Only the name has to stay as it was typed. The other cells are meant to be read as values.
-fn formats_of(entry: Entry) -> List<csv.ColumnFormat> {
-  Column.all.map(column => {
-    if column is :name { name_cells.format_for(entry.row.link.name) } else { :general }
-  })
+  [
+    "{entry.row.id}",
+    entry.row.link.name,
+    "{entry.row.link.revision}",
+    "{entry.row.link.is_flagged}",
+    "{entry.row.link.profile.length_m}",
+    "{entry.row.link.profile.frequency_mhz}",
+    entry.status().name,
+    if entry.critical.factor is some(k) { "{k}" } else { "" },
+    "{entry.critical.obstacle.distance_m}",
+    "{entry.critical.obstacle.ground_m}",
+  ]
 }
