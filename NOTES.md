@@ -8,7 +8,7 @@ None.
 2. A survey that's accepted in feet is stored with every point, and each length is the nearest centimeter to the feet. A link's answers depend only on what's stored, and not on the unit that it came in.
 3. A reported factor is within the register's range. At it, every point leaves 60% of the first Fresnel zone clear, and one hundredth lower some point doesn't. A link is called obstructed only if no factor in the range clears it. Of several points that could be named as the obstacle, the one nearest to tower A is.
 4. A plan keeps within the limits, lowers no antenna, and clears every point at `k` by that same rule. With a centimeter less of rise, if it has any, some point fails. It's `null` only if no rise of its kind would do. Asking for plans changes nothing that anyone is told later.
-5. Each answer is wholly for the link and revision that it names, and for what was asked. That revision is never one that was replaced before the request began.
+5. What's said of a link is wholly for the link and revision that it names, and for what was asked. That revision is never one that was replaced before the request began.
 6. A list or a spreadsheet is never given with a filter that was sent and ignored.
 7. A change that was acknowledged is never lost, and one that was refused changes nothing.
 8. A write that names a revision never changes or removes a link that's at another revision. Of several surveys or antenna heights sent at once for the same revision, at most one is accepted.
@@ -43,4 +43,4 @@ Rules 5, 7 and 8 suppose that the data isn't put back to an earlier state. READM
 - A list that overlaps an edit shows the register as it stood at one moment during that request.
 - The list is sent whole. So a server that's short of memory may answer 503 for a long list or spreadsheet, while single links can still be read and removed.
 - In the spreadsheet, an obstructed link's factor is blank, and a name that could run as a formula has a ' before it.
-- So does a name that looks like a number, a date or a time, but that's a guess, and it misses some. `$5`, `3-12`, `MAR12`, `Sept 3` and `1 PM` are marked, and `Site 4` isn't. It misses other currency signs, weekdays, times with periods in them and months that aren't in English, so a spreadsheet may convert `£5`, `Mon 12 Mar 2027`, `10:00 a.m.` or `MAI12`.
+- So does a name that looks like a number, a date or a time, but that's a guess, and it misses some. `$5`, `3-12`, `MAR12`, `Sept 3` and `1 PM` are marked, and `Site 4` and a plain `12` aren't. It misses other currency signs, weekdays, times with periods in them and months that aren't in English, so a spreadsheet may convert `£5`, `Mon 12 Mar 2027`, `10:00 a.m.` or `MAI12`.
