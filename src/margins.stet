@@ -57,6 +57,7 @@ pub proof fn negative_just_when_fading(profile: Profile, k: Factor) {
   if found.margin < 0 {
     clearance.keeps_less_margin(profile, found.point, k.units, 0, found.margin.units + 1)
   } else {
+    // Every point has the margin that was found, so every point is clear.
     prove every point in profile.points { keeps_margin(profile, point, k.units, 0) } by {
       clearance.keeps_less_margin(profile, point, k.units, found.margin.units, 0)
     }

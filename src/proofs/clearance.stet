@@ -153,7 +153,6 @@ pub proof fn keeps_less_margin(
     keeps_margin(profile, point, hundredths, less)
   }
 
-  mul_monotonic(less, more, profile.length_m.units)
   more_slack_keeps_margin(profile, more, profile, less, point, hundredths)
 }
 
@@ -172,9 +171,10 @@ pub proof fn higher_antennas_never_hurt(
     keeps_margin(high, point, hundredths, spare)
   }
 
+  // Each antenna adds slack under the beam, in proportion to the point's distance from the other.
   (length, d1) = (low.length_m.units, point.distance_m.units)
-  mul_monotonic(top_cm(low.tower_a), top_cm(high.tower_a), length - d1)
-  mul_monotonic(top_cm(low.tower_b), top_cm(high.tower_b), d1)
+  mul_monotonic(top_cm(low.tower_a), top_cm(high.tower_a), length - d1)  // a higher A
+  mul_monotonic(top_cm(low.tower_b), top_cm(high.tower_b), d1)           // a higher B
   more_slack_keeps_margin(low, spare, high, spare, point, hundredths)
 }
 
@@ -235,5 +235,4 @@ proof fn ample_slack_fits(slack: Int, span: Int, weight: Int, length: Int, scale
   (gap, left) = (slack * scale - 50 * span, 100_000_000 * length * scale)
   prove gap >= left
   product_grows(left * left, 25_000_000, gap * gap, weight)
-  mul_monotonic(span, 100_000_000 * (length * length), scale * scale)
 }
